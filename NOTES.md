@@ -1,0 +1,22 @@
+# Notes
+
+## Open questions
+SPEC.md leaves these open. Each is followed by what the program does today.
+
+- **Is the ceiling the same for every server?** Not quite. The slots (the open rooms plus some
+  slack, rounded up) are dealt out in turn, so ceilings differ by at most one. With one shared
+  ceiling, a single room that closed could make every full server move a room at once.
+- **What if a ceiling falls below a server's load?** The server at once gives up its
+  lowest-priority rooms, whether they're hosted or on their way in, until it fits.
+- **What is a room's priority?** A number that it gets when it opens, where 1 is the highest. Of
+  two rooms with the same number, the older comes first. A new room never displaces another.
+- **Can servers crash or leave?** No. The spec has only a faulty network and servers that join. A
+  server can be cut off for a while, and keeps its state meanwhile.
+
+## Rules that must always hold
+1. A server never has more rooms than its current ceiling, counting rooms on their way in.
+2. A vacancy goes to the highest-priority room that overflowed past it.
+3. Once a message is acknowledged, it keeps its place in its room, however often the room moves.
+4. No open room is lost, and no room is served by two servers at once.
+5. Every request is answered exactly once, and an open room is never reported missing.
+6. Once things are quiet, a room is away from home only if every server that it passed is full.
