@@ -1,0 +1,99 @@
+// One server's slots: the rooms that it hosts, those that it keeps a slot for, and those that
+// overflowed past it. Every decision about who gets a slot is made here.
+import sorted { SortedMap }
+import ./room { PostId, Room, RoomId }
+
+// The three maps are in order of rank.
+pub type Slots {
+  pub readonly ceiling: Size,
+  pub readonly hosted: SortedMap<RoomId, Room> = SortedMap.new(),
+  pub readonly incoming: SortedMap<RoomId, ()> = SortedMap.new(),
+  pub readonly waiting: SortedMap<RoomId, ()> = SortedMap.new(),
+}
+  claim @hosted.is_valid() and @incoming.is_valid() and @waiting.is_valid()
+  claim @hosted.size + @incoming.size <= @ceiling
+
+pub fn Slots.new(ceiling: Size) -> Slots { Slots { ceiling } }
+
+pub fn Slots.load(self) -> Size { @hosted.size + @incoming.size }
+
+// Hosts a room that has arrived, or else remembers it as waiting and returns it, to be passed on.
+pub fn Slots.admit(edit self, take room: Room) -> Room? {
+  require not @hosted.has(room.id)
+
+  // A room gets the slot that was kept for it, or a free one that no room is waiting for.
+  claim (result is none)
+    == old (@incoming.has(room.id) or (@load() < @ceiling and @waiting.size == 0))
+  claim match result {
+    none => @hosted.get(old room.id) == old room
+    some(refused) => refused == old room and @waiting.has(refused.id)
+  }
+
+  claim keeps_other_rooms(old self, self, old room.id)
+
+  id = room.id
+  was_expected = @incoming.remove(id) is not none
+  if was_expected or (@load() < @ceiling and @waiting.is_empty()) {
+    _ = @hosted.put(id, room)
+    return none
+  }
+
+  _ = @waiting.put(id, ())
+  room
+}
+
+// If there's a vacancy and a room that waits for it, keeps the slot for that room.
+pub fn Slots.reserve_vacancy(edit self) -> RoomId? {
+  claim (result is none) == old (@load() == @ceiling or @waiting.size == 0)
+  claim if result is some(chosen) {
+    (old @waiting).has(chosen)
+      and @incoming.has(chosen)
+      and keeps_other_rooms(old self, self, chosen)
+  }
+
+  claim if result is some(chosen) {
+    every other: RoomId {
+      if (old @waiting).has(other) { chosen <= other }
+    }
+  }
+
+  claim identical(@hosted, old @hosted)
+
+  if @load() == @ceiling { return none }
+  chosen = (try @waiting.pop_first()).key
+  _ = @incoming.put(chosen, ())
+  chosen
+}
+
+// Drops every trace of a room, and returns it if it was hosted here.
+pub fn Slots.release(edit self, id: RoomId) -> Room? {
+  claim result == (old @hosted).get(id)
+  claim not (@hosted.has(id) or @incoming.has(id) or @waiting.has(id))
+  claim keeps_other_rooms(old self, self, id)
+
+  _ = @waiting.remove(id)
+  _ = @incoming.remove(id)
+  @hosted.remove(id)
+}
+
+// Adds a message to a hosted room, and returns its index there.
+pub fn Slots.append(edit self, id: RoomId, post: PostId) -> Size {
+  claim (old @hosted).get(id) is some(before)
+    and @hosted.get(id) is some(after)
+    and after.history == before.history + [post]
+    and result == before.history.size
+  claim keeps_other_rooms(old self, self, id)
+
+  edit room = @hosted.get(id) else panic("only a room's host adds to it")
+  room.append(post)
+}
+
+pub spec fn keeps_other_rooms(before: Slots, after: Slots, id: RoomId) -> Bool {
+  every other: RoomId {
+    if other != id {
+      after.hosted.get(other) == before.hosted.get(other)
+        and after.incoming.has(other) == before.incoming.has(other)
+        and after.waiting.has(other) == before.waiting.has(other)
+    }
+  }
+}
