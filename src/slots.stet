@@ -76,6 +76,47 @@ pub fn Slots.release(edit self, id: RoomId) -> Room? {
   @hosted.remove(id)
 }
 
+// A room that lost its slot. `room` is none if it was still on its way in.
+pub data Evicted { id: RoomId, room: Room? }
+
+// Takes the slot of the lowest-ranked room that has one. That room then waits like any other.
+pub fn Slots.evict(edit self) -> Evicted {
+  require @load() > 0
+  claim @load() == old @load() - 1 and @waiting.has(result.id)
+  claim every other: RoomId {
+    if (old @hosted).has(other) or (old @incoming).has(other) { other <= result.id }
+  }
+
+  claim match result.room {
+    some(room) => (old @hosted).get(result.id) == room and not @hosted.has(result.id)
+    none => identical(@hosted, old @hosted)
+  }
+
+  claim keeps_other_rooms(old self, self, result.id)
+
+  last_hosted = @hosted.last()?.key
+  last_incoming = @incoming.last()?.key
+  evicted = match (last_hosted, last_incoming) {
+    (some(id), some(rival)) if id > rival => Evicted { id, room: @hosted.remove(id) }
+    (some(id), none) => Evicted { id, room: @hosted.remove(id) }
+    (_, some(id)) => {
+      _ = @incoming.remove(id)
+      Evicted { id, room: none }
+    }
+    (none, none) => panic("a server with a load has a room")
+  }
+
+  _ = @waiting.put(evicted.id, ())
+  evicted
+}
+
+pub fn Slots.set_ceiling(edit self, ceiling: Size) {
+  proved require @load() <= ceiling
+  claim identical(self, Slots { ..old self, ceiling })
+
+  @ceiling = ceiling
+}
+
 // Adds a message to a hosted room, and returns its index there.
 pub fn Slots.append(edit self, id: RoomId, post: PostId) -> Size {
   claim (old @hosted).get(id) is some(before)

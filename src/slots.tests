@@ -37,3 +37,13 @@ test "a new room can't take a vacancy ahead of one that's waiting" {
   _ = slots.release(idle)
   expect slots.admit(Room(newer)) == Room(newer)
 }
+
+test "rooms are evicted from the lowest rank up, whether they're hosted or on their way in" {
+  var slots = after_arrivals(2, [urgent, idle, older])
+  slots.set_ceiling(3)
+  expect slots.reserve_vacancy() == older
+  expect slots.evict() == Evicted { id: idle, room: Room(idle) }
+  expect slots.evict() == Evicted { id: older, room: none }
+  expect slots.evict() == Evicted { id: urgent, room: Room(urgent) }
+  expect slots.waiting.keys() == [urgent, older, idle]
+}
