@@ -1,0 +1,27 @@
+const flawless = Faults { loss: 0, duplicates: 0, partitions: 0, max_delay: 1ms }
+const stormy = Faults { loss: 40, duplicates: 40, partitions: 50, max_delay: 30ms }
+
+test "every message is delivered once and in order, through every kind of fault" (seed: Int) {
+  var transport = Transport.new<Char, Int>(stormy, random.new(seed)), delivered = List<Int>()
+  for message in 0..500 {
+    transport.send('a', 'b', message)
+    deadline = transport.now + if message % 5 == 0 { 300ms } else { 0s }
+    while transport.next_delivery(deadline) is some(next) { delivered.push(next) }
+  }
+
+  while transport.next_delivery(none) is some(next) { delivered.push(next) }
+  expect delivered == List.filled_by(500, message => message)
+
+  counts = transport.packet_counts()
+  expect counts.lost > 0 and counts.cut_off > 0 and counts.duplicated > 0
+}
+
+test "a flawless network carries a message and its confirmation, and nothing else" {
+  var transport = Transport.new<Char, Int>(flawless, random.new(1))
+  transport.send('a', 'b', 7)
+  expect transport.next_delivery(500us) is none
+  expect transport.next_delivery(none) == 7
+  expect transport.now == 1ms
+  expect transport.next_delivery(none) is none
+  expect transport.packet_counts() == PacketCounts { sent: 2 }
+}
