@@ -1,0 +1,44 @@
+// What the nodes say to each other. Their rules rely on the links to deliver the messages from one
+// node to another once each and in order, and assume nothing about how long that takes.
+import ./ring { ServerId }
+import ./room { PostId, Room, RoomId }
+
+pub type GatewayId = Size
+
+// Something that a user asked for. A room's id is opened only once.
+pub data Request { gateway: GatewayId, room: RoomId, action: Action }
+
+pub type Action = open | post(PostId) | close
+
+// A request that's looking for its room, with the number of servers that it has been sent to.
+pub data Search { request: Request, visits: Size = 1 }
+
+pub data Answer { search: Search, outcome: Outcome }
+
+// `posted` acknowledges a message, and has its index in the room's history.
+pub type Outcome = opened | posted(index: Size) | closed | no_such_room
+
+pub type Message = to_server(ServerId, ToServer) | to_gateway(GatewayId, ToGateway)
+
+pub type ToServer =
+  | search(Search)
+  | overflow(Room)  // from the predecessor, which has no slot for the room
+  | forget(RoomId)  // from the successor: a room that overflowed to it has closed
+
+pub type ToGateway = answer(Answer)
+
+// What a node did, for the audit and the report. No node sees these.
+pub type Event =
+  | passed(RoomId)
+  | accepted(Room)
+  | appended(RoomId, PostId)
+  | left(RoomId, Departure)
+
+pub type Departure = closed
+
+// All that comes of a node's handling one message.
+pub data Output { messages: List<Message> = [], events: List<Event> = [] }
+
+pub fn Output.tell(edit self, server: ServerId, take message: ToServer) {
+  @messages.push(:to_server(server, message))
+}
