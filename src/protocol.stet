@@ -22,8 +22,14 @@ pub type Message = to_server(ServerId, ToServer) | to_gateway(GatewayId, ToGatew
 
 pub type ToServer =
   | search(Search)
-  | overflow(Room)  // from the predecessor, which has no slot for the room
-  | forget(RoomId)  // from the successor: a room that overflowed to it has closed
+  | overflow(Room)                   // from the predecessor, which has no slot for the room
+  | forget(RoomId)                   // from the successor: a room that overflowed to it has closed
+  | recall(RoomId, step: ChainStep)  // from the predecessor: a slot is kept for it nearer its home
+  | hand_back(Room)                  // from the successor, in reply to a recall
+  | ceiling(Size)
+
+// A move's place in its chain. Step 2 fills the vacancy that step 1 left, and so on.
+pub type ChainStep = Size
 
 pub type ToGateway = answer(Answer)
 
@@ -34,7 +40,7 @@ pub type Event =
   | appended(RoomId, PostId)
   | left(RoomId, Departure)
 
-pub type Departure = closed
+pub type Departure = closed | evicted | recalled(ChainStep)
 
 // All that comes of a node's handling one message.
 pub data Output { messages: List<Message> = [], events: List<Event> = [] }

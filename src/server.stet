@@ -3,7 +3,7 @@
 // A room travels only between neighbors, and so does all news of it. As links keep their order, a
 // server always knows which rooms are beyond it: those that it passed on, and that haven't come
 // back or been reported closed. These memories form a trail from each room's home to its host.
-import ./protocol { Answer, Outcome, Output, Search, ToServer }
+import ./protocol { Answer, ChainStep, Outcome, Output, Search, ToServer }
 import ./ring { Arc, ServerId }
 import ./room { Room, RoomId }
 import ./slots { Slots }
@@ -13,6 +13,8 @@ pub type Server {
   pub readonly slots: Slots,
   predecessor: ServerId,
   successor: ServerId,
+  recalled: Set<RoomId> = Set(),  // The successor has been asked for these.
+  promised: Set<RoomId> = Set(),  // The predecessor has asked for these, so they need no slot here.
   parked: Map<RoomId, Parked> = Map(),
 }
 
@@ -30,11 +32,27 @@ pub fn Server.new(
 }
 
 pub fn Server.handle(edit self, take message: ToServer, edit out: Output) {
+  // A slot is never left free while a room that overflowed past it is waiting.
+  claim @has_no_unused_vacancy()
+
+  var next_step: ChainStep = 1
   match take message {
     :search(search) => @route(search, edit out)
     :overflow(room) => @place(room, edit out)
     :forget(id) => @forget(id, edit out)
+    :recall(id, step) => {
+      if @slots.hosted.has(id) { next_step = step + 1 }
+      @give_up(id, step, edit out)
+    }
+    :hand_back(room) => @take_back(room, edit out)
+    :ceiling(ceiling) => @adopt_ceiling(ceiling, edit out)
   }
+
+  while @slots.reserve_vacancy() is some(id) { @recall(id, next_step, edit out) }
+}
+
+spec fn Server.has_no_unused_vacancy(self) -> Bool {
+  @slots.hosted.size + @slots.incoming.size == @slots.ceiling or @slots.waiting.size == 0
 }
 
 fn Server.is_home_of(self, id: RoomId) -> Bool {
@@ -45,7 +63,9 @@ fn Server.ends_lap_of(self, id: RoomId) -> Bool {
   Arc { after: @id.position, through: @successor.position }.has(id.position)
 }
 
-fn Server.has_passed(self, id: RoomId) -> Bool { @slots.waiting.has(id) }
+fn Server.has_passed(self, id: RoomId) -> Bool {
+  @slots.waiting.has(id) or @slots.incoming.has(id) or @promised.has(id)
+}
 
 // Follows the room's trail. A search that's off the trail goes back toward the room's home, since
 // only the home can tell that there's no such room.
@@ -91,6 +111,8 @@ fn answer(search: Search, outcome: Outcome, edit out: Output) {
 
 fn Server.place(edit self, take room: Room, edit out: Output) {
   id = room.id
+
+  // allow(slow-guard): the check that the room isn't here already is one lookup in a sorted map.
   match @slots.admit(room) {
     none => out.events.push(:accepted(@slots.hosted.get(id) else panic("it was just admitted")))
     some(refused) => {
@@ -112,5 +134,51 @@ fn Server.pass_on(edit self, take room: Room, edit out: Output) {
 // Erases a closed room here, and then along the rest of its trail.
 fn Server.forget(edit self, id: RoomId, edit out: Output) {
   _ = @slots.release(id)
+  _ = @recalled.swap_remove(id)
+  _ = @promised.swap_remove(id)
   if not @is_home_of(id) { out.tell(@predecessor, :forget(id)) }
+}
+
+// Asks for a room that's beyond this server. It's asked for only once, so it comes back only once.
+fn Server.recall(edit self, id: RoomId, step: ChainStep, edit out: Output) {
+  if @parked.swap_remove(id) is some(parked) {
+    @take_back(parked.room, edit out)
+    for search in parked.searches { @route(search, edit out) }
+  } else if @recalled.add(id) {
+    out.tell(@successor, :recall(id, step))
+  }
+}
+
+// Answers a recall. If the room is unknown, it has closed, and that news is already on its way.
+fn Server.give_up(edit self, id: RoomId, step: ChainStep, edit out: Output) {
+  is_beyond = @has_passed(id)
+  if @slots.release(id) is some(room) {
+    out.events.push(:left(id, :recalled(step)))
+    out.tell(@predecessor, :hand_back(room))
+  } else if is_beyond {
+    @promised.add(id)
+    @recall(id, step, edit out)
+  }
+}
+
+// If the ceiling fell while the room was on its way, its slot may be gone, and it overflows again.
+fn Server.take_back(edit self, take room: Room, edit out: Output) {
+  _ = @recalled.swap_remove(room.id)
+  if @promised.swap_remove(room.id) {
+    out.tell(@predecessor, :hand_back(room))
+  } else {
+    @place(room, edit out)
+  }
+}
+
+fn Server.adopt_ceiling(edit self, ceiling: Size, edit out: Output) {
+  claim @slots.ceiling == ceiling
+
+  while @slots.load() > ceiling {
+    room = @slots.evict().room else continue
+    out.events.push(:left(room.id, :evicted))
+    @pass_on(room, edit out)
+  }
+
+  @slots.set_ceiling(ceiling)
 }

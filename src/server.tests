@@ -48,3 +48,69 @@ test "a room that every server refuses stops after one lap, and isn't served" {
   expect ring.layout() == [[1], [2]] and ring.answers.is_empty()
   expect ring.servers[at(2)].parked.keys() == [extra]
 }
+
+// The number of each room that was recalled, with its step in the chain.
+fn pulls(ring: Bench) -> List<(Size, Size)> {
+  ring.events.filter_map(event => if event is :left(id, :recalled(step)) {
+    (id.number, step)
+  } else {
+    none
+  })
+}
+
+test "one vacancy sets off a chain of moves" {
+  var ring =
+    with_rooms([1, 2, 3, 4], 1, [room_at(1, 1), room_at(1, 2), room_at(2, 3), room_at(3, 4)])
+  ring.ask(room_at(1, 1), :close)
+  expect ring.layout() == [[2], [3], [4], []]
+  expect pulls(ring) == [(2, 1), (3, 2), (4, 3)]
+}
+
+test "a vacancy goes to the highest priority, though an older room is nearer" {
+  var ring = with_rooms([1, 2, 3], 1, [room_at(1, 1), room_at(1, 2, priority: 2), room_at(1, 3)])
+  ring.ask(room_at(1, 1), :close)
+  expect ring.layout() == [[3], [2], []]
+}
+
+test "a message that crosses its moving room follows it back, and comes after the earlier ones" {
+  moving = room_at(1, 2)
+  var ring = with_rooms([1, 2], 1, [room_at(1, 1), moving])
+  ring.ask(moving, :post(7))
+  ring.send(1, search_for(room_at(1, 1), :close))
+  ring.ask(moving, :post(8))
+  expect outcomes(ring) == [(:posted(0), 2), (:closed, 1), (:posted(1), 3)]
+  expect ring.servers[at(1)].slots.hosted.get(moving) is some(moved) and moved.history == [7, 8]
+}
+
+test "a slot that was kept for a room that closes goes to the next room" {
+  var ring = with_rooms([1, 2, 3], 1, [room_at(1, 1), room_at(1, 2), room_at(1, 3)])
+  ring.send(1, search_for(room_at(1, 1), :close))
+  ring.send(2, search_for(room_at(1, 2), :close))
+  ring.settle()
+  expect ring.layout() == [[3], [], []]
+}
+
+test "a lower ceiling pushes the lowest-priority room onward" {
+  var ring = with_rooms([1, 2], 2, [room_at(1, 1, priority: 2), room_at(1, 2)])
+  ring.send(1, :ceiling(1))
+  ring.settle()
+  expect ring.layout() == [[2], [1]]
+}
+
+test "a room isn't accepted if the ceiling fell while it was on its way" {
+  var ring = with_rooms([1, 2], 1, [room_at(1, 1), room_at(1, 2)])
+  ring.send(1, :ceiling(2))
+  ring.send(1, :ceiling(1))
+  ring.settle()
+  expect pulls(ring) == [(2, 1)] and ring.layout() == [[1], [2]]
+}
+
+test "a parked room takes the first vacancy on its lap, and its messages are then served" {
+  extra = room_at(1, 3)
+  raised: Size = each(1, 2)
+  var ring = with_rooms([1, 2], 1, [room_at(1, 1), room_at(2, 2), extra])
+  ring.ask(extra, :post(7))
+  ring.send(raised, :ceiling(2))
+  ring.settle()
+  expect ring.servers[at(raised)].slots.hosted.get(extra) is some(placed) and placed.history == [7]
+}
