@@ -48,6 +48,13 @@ pub fn Bench.ask(edit self, room: RoomId, action: Action) {
   @settle()
 }
 
+// Starts a server's join, and leaves it to `settle`.
+pub fn Bench.join(edit self, number: Size, ceiling: Size) {
+  @servers[at(number)] = Server.newcomer(at(number))
+  @send(Ring(@servers.keys()).predecessor(at(number)).number, :make_way(at(number)))
+  @send(number, :ceiling(ceiling))
+}
+
 // The numbers of the rooms that each server hosts, going clockwise.
 pub fn Bench.layout(self) -> List<List<Size>> {
   Ring(@servers.keys())

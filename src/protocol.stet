@@ -27,6 +27,18 @@ pub type ToServer =
   | recall(RoomId, step: ChainStep)  // from the predecessor: a slot is kept for it nearer its home
   | hand_back(Room)                  // from the successor, in reply to a recall
   | ceiling(Size)
+  | make_way(newcomer: ServerId)  // These four are the steps of a join, in joining.stet.
+  | splice(newcomer: ServerId)
+  | relay(newcomer: ServerId, Welcome)
+  | welcome(Welcome)
+
+// A new server's neighbors, and the rooms that have overflowed past its position.
+pub data Welcome {
+  predecessor: ServerId,
+  successor: ServerId,
+  waiting: List<RoomId>,
+  promised: List<RoomId>,
+}
 
 // A move's place in its chain. Step 2 fills the vacancy that step 1 left, and so on.
 pub type ChainStep = Size

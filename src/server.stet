@@ -3,7 +3,9 @@
 // A room travels only between neighbors, and so does all news of it. As links keep their order, a
 // server always knows which rooms are beyond it: those that it passed on, and that haven't come
 // back or been reported closed. These memories form a trail from each room's home to its host.
-import ./protocol { Answer, ChainStep, Outcome, Output, Search, ToServer }
+part joining
+
+import ./protocol { Answer, ChainStep, Outcome, Output, Search, ToServer, Welcome }
 import ./ring { Arc, ServerId }
 import ./room { Room, RoomId }
 import ./slots { Slots }
@@ -16,6 +18,7 @@ pub type Server {
   recalled: Set<RoomId> = Set(),  // The successor has been asked for these.
   promised: Set<RoomId> = Set(),  // The predecessor has asked for these, so they need no slot here.
   parked: Map<RoomId, Parked> = Map(),
+  backlog: List<ToServer>? = none,  // Until a new server is welcomed, its messages wait here.
 }
 
 // A room that every server refused, as can happen while news of a higher ceiling is delayed. The
@@ -33,7 +36,12 @@ pub fn Server.new(
 
 pub fn Server.handle(edit self, take message: ToServer, edit out: Output) {
   // A slot is never left free while a room that overflowed past it is waiting.
-  claim @has_no_unused_vacancy()
+  claim @backlog is not none or @has_no_unused_vacancy()
+
+  if edit @backlog is some(backlog) and message is not :welcome(_) {
+    backlog.push(message)
+    return
+  }
 
   var next_step: ChainStep = 1
   match take message {
@@ -46,6 +54,10 @@ pub fn Server.handle(edit self, take message: ToServer, edit out: Output) {
     }
     :hand_back(room) => @take_back(room, edit out)
     :ceiling(ceiling) => @adopt_ceiling(ceiling, edit out)
+    :make_way(newcomer) => @make_way(newcomer, edit out)
+    :splice(newcomer) => @splice(newcomer, edit out)
+    :relay(newcomer, welcome) => out.tell(newcomer, :welcome(welcome))
+    :welcome(welcome) => @start_serving(welcome, edit out)
   }
 
   while @slots.reserve_vacancy() is some(id) { @recall(id, next_step, edit out) }

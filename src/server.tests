@@ -114,3 +114,33 @@ test "a parked room takes the first vacancy on its lap, and its messages are the
   ring.settle()
   expect ring.servers[at(raised)].slots.hosted.get(extra) is some(placed) and placed.history == [7]
 }
+
+test "a new server takes the best rooms that passed its position, and none from beyond it" {
+  var ring = with_rooms([1, 5, 9], 2, [
+    room_at(1, 1),
+    room_at(1, 2),
+    room_at(4, 3),
+    room_at(2, 4, priority: 3),
+    room_at(1, 5, priority: 2),
+  ])
+  expect ring.layout() == [[1, 2], [3, 4], [5]]
+  ring.join(3, ceiling: 1)
+  ring.settle()
+  expect ring.layout() == [[1, 2], [5], [3, 4], []]
+  expect ring.servers[at(3)].slots.waiting.keys() == [room_at(2, 4, priority: 3)]
+}
+
+test "several servers can join a lone server at once" {
+  var ring = with_rooms([4], 4, [room_at(1, 1), room_at(2, 2), room_at(3, 3), room_at(4, 4)])
+  for number in [2, 1, 3] { ring.join(number, ceiling: 1) }
+  ring.settle()
+  expect ring.layout() == [[1], [2], [3], [4]]
+}
+
+test "a parked room moves to a new server at either end of its lap" {
+  var ring = with_rooms([1], 1, [room_at(1, 1), room_at(5, 2)])
+  ring.ask(room_at(5, 2), :post(7))
+  ring.join(each(3, 7), ceiling: 1)
+  ring.settle()
+  expect ring.layout() == [[1], [2]] and ring.answers.map(reply => reply.outcome) == [:posted(0)]
+}

@@ -42,6 +42,14 @@ pub fn Slots.admit(edit self, take room: Room) -> Room? {
   room
 }
 
+// Records a room that overflowed past this server's position before the server joined.
+pub fn Slots.remember(edit self, id: RoomId) {
+  claim @waiting.has(id) and identical(@hosted, old @hosted)
+  claim keeps_other_rooms(old self, self, id)
+
+  _ = @waiting.put(id, ())
+}
+
 // If there's a vacancy and a room that waits for it, keeps the slot for that room.
 pub fn Slots.reserve_vacancy(edit self) -> RoomId? {
   claim (result is none) == old (@load() == @ceiling or @waiting.size == 0)

@@ -1,0 +1,46 @@
+// How a new server comes between two neighbors, without disturbing the order of their messages.
+//
+// 1. The predecessor is told to `make_way`. Its last message to its old successor is `splice`.
+// 2. The successor, which now has all that the predecessor sent, lists the rooms that overflowed
+//    past the new position. That list is its last message to its old predecessor.
+// 3. The predecessor, which now has all that the successor sent, relays the list as a `welcome`.
+// 4. The new server, which has only been keeping its messages, starts to handle them.
+part of server
+
+pub fn Server.newcomer(id: ServerId) -> Server {
+  Server { id, slots: Slots(0), predecessor: id, successor: id, backlog: [] }
+}
+
+fn Server.make_way(edit self, newcomer: ServerId, edit out: Output) {
+  out.tell(@successor, :splice(newcomer))
+  @successor = newcomer
+
+  // A parked room's lap may now have one more server in it.
+  for _, parked in replace(edit @parked, Map()) {
+    @pass_on(parked.room, edit out)
+    for search in parked.searches { @route(search, edit out) }
+  }
+}
+
+fn Server.splice(edit self, newcomer: ServerId, edit out: Output) {
+  predecessor = replace(edit @predecessor, newcomer)
+  known = @slots.hosted.keys() + @slots.incoming.keys() + @slots.waiting.keys()
+  welcome = Welcome {
+    predecessor,
+    successor: @id,
+    waiting: known.filter(id => not @is_home_of(id)),
+    promised: @promised.keys(),
+  }
+
+  out.tell(predecessor, :relay(newcomer, welcome))
+}
+
+fn Server.start_serving(edit self, welcome: Welcome, edit out: Output) {
+  backlog = @backlog.take() else panic("a server is welcomed only once")
+  @predecessor = welcome.predecessor
+  @successor = welcome.successor
+  @promised = Set.of(welcome.promised)
+  @recalled = Set.of(welcome.promised)
+  for id in welcome.waiting { @slots.remember(id) }
+  for message in take backlog { @handle(message, edit out) }
+}
