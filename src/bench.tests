@@ -30,7 +30,7 @@ pub fn Bench.settle(edit self) {
   while @in_flight.pop_front() is some(message) {
     if message is :to_gateway(_, :answer(answer)) { @answers.push(answer) }
     if message is :to_server(id, body) {
-      var out = Output {}
+      var out = Output { node: :server(id) }
       @servers[id].handle(body, edit out)
       for next in out.messages { @in_flight.push_back(next) }
       @events.extend(out.events)

@@ -42,5 +42,13 @@ fn Server.start_serving(edit self, welcome: Welcome, edit out: Output) {
   @promised = Set.of(welcome.promised)
   @recalled = Set.of(welcome.promised)
   for id in welcome.waiting { @slots.remember(id) }
-  for message in take backlog { @handle(message, edit out) }
+
+  // The server has no slots until it has seen its whole backlog. Otherwise they would go to the
+  // rooms that came first, and not to those with the highest priority.
+  var ceiling: Size = 0
+  for message in take backlog {
+    if message is :ceiling(latest) { ceiling = latest } else { @handle(message, edit out) }
+  }
+
+  @adopt_ceiling(ceiling, edit out)
 }

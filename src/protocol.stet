@@ -5,6 +5,8 @@ import ./room { PostId, Room, RoomId }
 
 pub type GatewayId = Size
 
+pub type Node = server(ServerId) | registry | gateway(GatewayId)
+
 // Something that a user asked for. A room's id is opened only once.
 pub data Request { gateway: GatewayId, room: RoomId, action: Action }
 
@@ -18,7 +20,18 @@ pub data Answer { search: Search, outcome: Outcome }
 // `posted` acknowledges a message, and has its index in the room's history.
 pub type Outcome = opened | posted(index: Size) | closed | no_such_room
 
-pub type Message = to_server(ServerId, ToServer) | to_gateway(GatewayId, ToGateway)
+pub type Message =
+  | to_server(ServerId, ToServer)
+  | to_registry(ToRegistry)
+  | to_gateway(GatewayId, ToGateway)
+
+pub fn Message.recipient(self) -> Node {
+  match self {
+    :to_server(id, _) => :server(id)
+    :to_registry(_) => :registry
+    :to_gateway(id, _) => :gateway(id)
+  }
+}
 
 pub type ToServer =
   | search(Search)
@@ -43,10 +56,14 @@ pub data Welcome {
 // A move's place in its chain. Step 2 fills the vacancy that step 1 left, and so on.
 pub type ChainStep = Size
 
-pub type ToGateway = answer(Answer)
+pub type ToRegistry = open(Request) | closed | join(ServerId)
+
+pub type ToGateway = answer(Answer) | joined(ServerId)
 
 // What a node did, for the audit and the report. No node sees these.
 pub type Event =
+  | submitted(Request)
+  | answered(Answer)
   | passed(RoomId)
   | accepted(Room)
   | appended(RoomId, PostId)
@@ -55,7 +72,7 @@ pub type Event =
 pub type Departure = closed | evicted | recalled(ChainStep)
 
 // All that comes of a node's handling one message.
-pub data Output { messages: List<Message> = [], events: List<Event> = [] }
+pub data Output { node: Node, messages: List<Message> = [], events: List<Event> = [] }
 
 pub fn Output.tell(edit self, server: ServerId, take message: ToServer) {
   @messages.push(:to_server(server, message))

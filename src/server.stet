@@ -112,6 +112,7 @@ fn Server.serve(edit self, search: Search, edit out: Output) {
     :close => {
       @forget(id, edit out)
       out.events.push(:left(id, :closed))
+      out.messages.push(:to_registry(:closed))
       answer(search, :closed, edit out)
     }
   }

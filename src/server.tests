@@ -137,8 +137,8 @@ test "several servers can join a lone server at once" {
   expect ring.layout() == [[1], [2], [3], [4]]
 }
 
-test "a parked room moves to a new server at either end of its lap" {
-  var ring = with_rooms([1], 1, [room_at(1, 1), room_at(5, 2)])
+test "the best parked room moves to a new server at either end of its lap" {
+  var ring = with_rooms([1], 1, [room_at(1, 1), room_at(5, 3, priority: 2), room_at(5, 2)])
   ring.ask(room_at(5, 2), :post(7))
   ring.join(each(3, 7), ceiling: 1)
   ring.settle()

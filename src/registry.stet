@@ -1,0 +1,54 @@
+// The node that counts the open rooms, admits new servers and announces the ceilings. It doesn't
+// know where any room is, and chat messages don't pass through it.
+import ./ceiling { Slack }
+import ./protocol { Output, Search, ToRegistry }
+import ./ring { Ring, ServerId }
+
+pub type Registry {
+  ring: Ring,
+  seats: List<Seat>,  // in the order that the servers joined
+  gateways: Size,
+  slack: Slack,
+  open_rooms: Size = 0,
+}
+
+// A server, and the ceiling that it was last told.
+type Seat { server: ServerId, ceiling: Size = 0 }
+
+pub fn Registry.new(servers: [ServerId], gateways: Size, slack: Slack) -> Registry {
+  Registry { ring: Ring(servers), seats: servers.map(server => Seat { server }), gateways, slack }
+}
+
+pub fn Registry.handle(edit self, message: ToRegistry, edit out: Output) {
+  match message {
+    :open(request) => {
+      // The ceilings go first, so that the room's home has its own by the time the room arrives.
+      @open_rooms += 1
+      @announce_ceilings(edit out)
+      out.tell(@ring.home(request.room.position), :search(Search { request }))
+    }
+    :closed => {
+      @open_rooms -= 1
+      @announce_ceilings(edit out)
+    }
+    :join(server) => {
+      @ring.add(server)
+      @seats.push(Seat { server })
+      out.tell(@ring.predecessor(server), :make_way(server))
+      @announce_ceilings(edit out)
+      for gateway in 0..@gateways { out.messages.push(:to_gateway(gateway, :joined(server))) }
+    }
+  }
+}
+
+fn Registry.announce_ceilings(edit self, edit out: Output) {
+  slots = ceiling.total_slots(@open_rooms, @slack)
+  servers = @seats.size
+  for index, edit seat in @seats {
+    share = ceiling.share(slots, servers, index)
+    if share != seat.ceiling {
+      seat.ceiling = share
+      out.tell(seat.server, :ceiling(share))
+    }
+  }
+}
