@@ -67,6 +67,15 @@ spec fn Server.has_no_unused_vacancy(self) -> Bool {
   @slots.hosted.size + @slots.incoming.size == @slots.ceiling or @slots.waiting.size == 0
 }
 
+// Returns true if the server has joined, and has no part in a move that's under way.
+pub fn Server.is_idle(self) -> Bool {
+  @backlog is none
+    and @slots.incoming.is_empty()
+    and @recalled.is_empty()
+    and @promised.is_empty()
+    and @parked.is_empty()
+}
+
 fn Server.is_home_of(self, id: RoomId) -> Bool {
   Arc { after: @predecessor.position, through: @id.position }.has(id.position)
 }

@@ -1,0 +1,137 @@
+// Checks the rules that no one node can see, by watching all of them.
+import ./ceiling { Slack }
+import ./protocol { Answer, Event, Node, Output, Request }
+import ./ring { Ring, ServerId }
+import ./room { PostId, RoomId }
+import ./server { Server }
+
+pub type Violation = room(RoomId, RoomProblem) | server(ServerId, ServerProblem)
+
+pub table RoomProblem | words: Str {
+  two_hosts           | "was accepted while it had a host, or after it closed"
+  wrong_host          | "was served by a server that wasn't its host"
+  lost                | "is open, but no server hosts it"
+  history_changed     | "had its messages changed"
+  wrong_answer        | "had a request answered wrongly"
+  extra_answer        | "had a request answered twice"
+  no_answer           | "had a request that was never answered"
+  broken_trail        | "isn't remembered by a server that it passed"
+  not_pulled_home     | "is beyond a server that has space"
+}
+
+pub table ServerProblem | words: Str {
+  overloaded            | "has more than its share of the rooms"
+  unfinished            | "was left in the middle of a move or a join"
+  stale_room            | "keeps or remembers a room that it shouldn't"
+}
+
+pub Violation is Shown {
+  fn text(self) -> Text {
+    match self {
+      :room(id, problem) => "{id} {problem.words}"
+      :server(id, problem) => "{id} {problem.words}"
+    }
+  }
+}
+
+type Whereabouts = traveling | hosted(Node) | closed
+
+type Record { whereabouts: Whereabouts = :traveling, transcript: List<PostId> = [] }
+
+// It takes it that users write to a room, or close it, only once they've been told that it's open.
+pub type Audit { rooms: Map<RoomId, Record> = Map(), unanswered: Set<Request> = Set() }
+
+pub fn Audit.new() -> Audit { Audit {} }
+
+pub fn Audit.observe(edit self, out: Output) {
+  for event in out.events { @check_event(out.node, event) }
+}
+
+fn Audit.check_event(edit self, node: Node, event: Event) {
+  match event {
+    :submitted(request) => {
+      @unanswered.add(request)
+      if request.action is :open { @rooms[request.room] = Record {} }
+    }
+    :answered(answer) => @check_answer(answer)
+    :passed(_) => {}
+    :accepted(room) => {
+      edit record = @rooms[room.id]
+      if record.whereabouts != :traveling { fail Violation.room(room.id, :two_hosts) }
+      if room.history != record.transcript { fail Violation.room(room.id, :history_changed) }
+      record.whereabouts = :hosted(node)
+    }
+    :appended(id, post) => {
+      @check_host(id, node)
+      @rooms[id].transcript.push(post)
+    }
+    :left(id, departure) => {
+      @check_host(id, node)
+      @rooms[id].whereabouts = if departure is :closed { :closed } else { :traveling }
+    }
+  }
+}
+
+fn Audit.check_host(self, id: RoomId, node: Node) {
+  if @rooms[id].whereabouts != :hosted(node) { fail Violation.room(id, :wrong_host) }
+}
+
+fn Audit.check_answer(edit self, answer: Answer) {
+  request = answer.search.request
+  if not @unanswered.swap_remove(request) { fail Violation.room(request.room, :extra_answer) }
+
+  record = @rooms[request.room]
+  is_right = match (request.action, answer.outcome) {
+    (:open, outcome) => outcome == :opened
+    (:post(post), :posted(index)) => record.transcript.get(index) == post
+    (:close, :closed) | (_, :no_such_room) => record.whereabouts == :closed
+    else => false
+  }
+
+  if not is_right { fail Violation.room(request.room, :wrong_answer) }
+}
+
+// Checks the servers' own state, once no message is on its way.
+pub fn Audit.check_at_rest(self, servers: Map<ServerId, Server>, slack: Slack) {
+  if @unanswered.keys().first() is some(request) { fail Violation.room(request.room, :no_answer) }
+
+  ring = Ring(servers.keys())
+  var rooms_known = Map.of(servers.keys(), id => (id, 0)), open_rooms = 0
+  for id, record in @rooms {
+    if record.whereabouts == :closed { continue }
+    open_rooms += 1
+    for server in checked_trail(id, record, ring, servers) { rooms_known[server] += 1 }
+  }
+
+  fair_share = (open_rooms * (100 + Int(slack))).ceil_div(100 * servers.size)
+  for id, server in servers {
+    if not server.is_idle() { fail Violation.server(id, :unfinished) }
+    if server.slots.hosted.size > fair_share { fail Violation.server(id, :overloaded) }
+    if server.slots.hosted.size + server.slots.waiting.size != rooms_known[id] {
+      fail Violation.server(id, :stale_room)
+    }
+  }
+}
+
+// Returns the servers from an open room's home to its host.
+fn checked_trail(
+  id: RoomId,
+  record: Record,
+  ring: Ring,
+  servers: Map<ServerId, Server>,
+) -> List<ServerId> {
+  :hosted(:server(host)) = record.whereabouts else fail Violation.room(id, :lost)
+  room = servers[host].slots.hosted.get(id) else fail Violation.room(id, :lost)
+  if room.history != record.transcript { fail Violation.room(id, :history_changed) }
+
+  var trail = List<ServerId>(), next = ring.home(id.position)
+  while next != host {
+    slots = servers[next].slots
+    if not slots.waiting.has(id) { fail Violation.room(id, :broken_trail) }
+    if slots.hosted.size < slots.ceiling { fail Violation.room(id, :not_pulled_home) }
+    trail.push(next)
+    next = ring.successor(next)
+  }
+
+  trail + [host]
+}
