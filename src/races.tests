@@ -1,0 +1,115 @@
+// Starts a few things at once on a tiny cluster, and audits every order in which the links could
+// deliver the messages that follow.
+import ./audit { Audit }
+import ./bench { at }
+import ./cluster { Cluster }
+import ./protocol { Action, Message, Node, Output, Request }
+import ./room { RoomId }
+
+// With no slack, every server is full and every change moves a room.
+const slack = 0
+
+const nodes: List<Node> = [
+  :registry,
+  :gateway(0),
+  :server(at(1)),
+  :server(at(2)),
+  :server(at(3)),
+  :server(at(4)),
+  :server(at(5)),
+]
+
+// For each node, the senders of the messages that it has handled. That determines a world's state.
+type Heard = List<List<u8>>
+
+data InFlight { from: Node, message: Message }
+
+data World { cluster: Cluster, audit: Audit = Audit(), in_flight: List<InFlight> = [] }
+
+fn index_of(node: Node) -> u8 { u8(nodes.find(node) else panic("every node is listed")) }
+
+fn World.absorb(edit self, out: Output) {
+  @audit.observe(out)
+  for message in out.messages { @in_flight.push(InFlight { from: out.node, message }) }
+}
+
+fn World.deliver(edit self, index: Size) {
+  next = @in_flight.remove(index)
+  @absorb(@cluster.deliver(next.message))
+}
+
+fn World.is_first_on_its_link(self, index: Size) -> Bool {
+  next = @in_flight[index]
+  not @in_flight[..index].any(
+    earlier => earlier.from == next.from and earlier.message.recipient() == next.message.recipient()
+  )
+}
+
+fn explore(world: World, heard: Heard, edit seen: Set<Heard>) {
+  if world.in_flight.is_empty() { world.audit.check_at_rest(world.cluster.servers, slack) }
+  for index, sent in world.in_flight {
+    if not world.is_first_on_its_link(index) { continue }
+    var next_heard = copy heard
+    next_heard[index_of(sent.message.recipient())].push(index_of(sent.from))
+    if not seen.add(next_heard) { continue }
+
+    var next = copy world
+    next.deliver(index)
+    explore(next, next_heard, edit seen)
+  }
+}
+
+type Stimulus = ask(room: Size, Action) | join(server: Size)
+
+// Every room's home is server 1.
+fn World.start(edit self, stimulus: Stimulus) {
+  @absorb(match stimulus {
+    :ask(number, action) => @cluster.submit(Request {
+      gateway: 0,
+      room: RoomId { priority: 1, number, position: 1 },
+      action,
+    })
+    :join(number) => @cluster.start_server(at(number))
+  })
+}
+
+// Gives each server one room, numbered from 1, and then races the stimuli.
+fn race(servers: [Size], stimuli: [Stimulus]) {
+  var world = World { cluster: Cluster(servers.map(at), gateways: 1, slack: slack) }
+  for number in 1..=servers.size {
+    world.start(:ask(number, :open))
+    while not world.in_flight.is_empty() { world.deliver(0) }
+  }
+
+  for stimulus in stimuli { world.start(stimulus) }
+  var seen = Set<Heard>()
+  explore(world, List.filled(nodes.size, []), edit seen)
+}
+
+test "messages race with a pull" {
+  race([1, 3], [:ask(1, :close), :ask(2, :post(1)), :ask(2, :post(2))])
+}
+
+test "a message races with a chain" { race([1, 3, 5], [:ask(1, :close), :ask(3, :post(1))]) }
+
+test "two rooms close while a third is recalled" {
+  race([1, 3, 5], [:ask(1, :close), :ask(each(2, 3), :close)])
+}
+
+test "new rooms race with their ceilings, a vacancy and a message" {
+  race([1, 3], [:ask(3, :open), :ask(4, :open), :ask(1, :close), :ask(2, :post(1))])
+}
+
+test "a server joins a room's trail while the room is recalled" {
+  set_time_limit(120s)
+  meanwhile = each(Stimulus.ask(3, :post(1)), :ask(3, :close), :ask(4, :open))
+  race([1, 3, 5], [:ask(1, :close), :join(each(2, 4)), meanwhile])
+}
+
+test "two servers join the same gap, while a message crosses it" {
+  race([1, 4], [:join(2), :join(3), :ask(2, :post(1))])
+}
+
+test "a lone server is joined while rooms open and close" {
+  race([3], [:join(each(2, 4)), :ask(2, :open), :ask(3, :open), :ask(1, :close)])
+}
