@@ -1,0 +1,56 @@
+// Counts searches and moves, for the report.
+import ./protocol { Answer, Event }
+import ./room { RoomId }
+
+// How often each length occurred. `counts[0]` is for length 1, and the last count isn't zero.
+pub type Histogram { pub readonly counts: List<Size> = [] }
+
+fn Histogram.add(edit self, length: Size) {
+  require length >= 1
+
+  @counts.grow_to(length, 0)
+  @counts[length - 1] += 1
+}
+
+pub fn Histogram.total(self) -> Size { @counts.sum() }
+
+pub fn Histogram.longest(self) -> Size { @counts.size }
+
+pub fn Histogram.mean(self) -> F64? {
+  if @counts.is_empty() { return none }
+  var sum = 0
+  for index, count in @counts { sum += (index + 1) * count }
+  F64(sum) / F64(@total())
+}
+
+// A search's length is the number of servers that it visits. A move is counted as a room leaves.
+pub type Stats {
+  pub readonly placements: Histogram = Histogram {},
+  pub readonly lookups: Histogram = Histogram {},
+  pub readonly pulls: Histogram = Histogram {},  // by their step in a chain
+  pub readonly evictions: Size = 0,
+  pub readonly acknowledged_posts: Size = 0,
+  pub readonly refused_posts: Size = 0,
+  unplaced: Map<RoomId, Size> = Map(),  // new rooms, and how many servers have passed each
+}
+
+pub fn Stats.new() -> Stats { Stats {} }
+
+pub fn Stats.observe(edit self, event: Event) {
+  match event {
+    :submitted(request) => if request.action is :open { @unplaced[request.room] = 0 }
+    :passed(id) => if edit @unplaced.get(id) is some(passes) { passes += 1 }
+    :accepted(room) => if @unplaced.swap_remove(room.id) is some(passes) {
+      @placements.add(passes + 1)
+    }
+    :answered(answer) => if answer.search.request.action is :post(_) { @count_post(answer) }
+    :left(_, :recalled(step)) => @pulls.add(step)
+    :left(_, :evicted) => @evictions += 1
+    :left(_, :closed) | :appended(_, _) => {}
+  }
+}
+
+fn Stats.count_post(edit self, answer: Answer) {
+  @lookups.add(answer.search.visits)
+  if answer.outcome is :posted(_) { @acknowledged_posts += 1 } else { @refused_posts += 1 }
+}
