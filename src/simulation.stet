@@ -1,0 +1,112 @@
+// A cluster on the faulty network, with users who act at random. The audit watches every step, so
+// any call here that runs a node can fail with a Violation. The same seed gives the same run.
+import random
+import splitmix
+import ./audit { Audit }
+import ./ceiling { Slack }
+import ./cluster { Cluster }
+import ./network { Faults }
+import ./protocol { Action, Message, Node, Output, Request }
+import ./ring { Position, ServerId }
+import ./room { RoomId }
+import ./stats { Stats }
+import ./transport { Transport }
+
+const gateways = 3
+const lowest_priority = 3
+
+pub type ServerCount = Size where it >= 1, "must be at least 1"
+
+pub data Setup { seed: u64, servers: ServerCount, slack: Slack, faults: Faults }
+
+pub type Step = open | post | close | join
+
+pub type Simulation {
+  pub readonly setup: Setup,
+  pub readonly cluster: Cluster,
+  pub readonly transport: Transport<Node, Message>,
+  pub readonly stats: Stats = Stats(),
+  audit: Audit = Audit(),
+  rng: random.Rng,
+  // Users know that these are open, and haven't asked to close them.
+  usable_rooms: List<RoomId> = [],
+  rooms_opened: Size = 0,
+  posts_sent: Size = 0,
+}
+
+pub fn Simulation.new(setup: Setup) -> Simulation {
+  servers = List.filled_by(setup.servers, index => server_id(setup.seed, index + 1))
+  Simulation {
+    setup,
+    cluster: Cluster(servers, gateways, setup.slack),
+    transport: Transport(setup.faults, random.stream(setup.seed, 0)),
+    rng: random.stream(setup.seed, 1),
+  }
+}
+
+// Different keys have different hashes. Servers have the even keys and rooms the odd ones.
+fn hash(seed: u64, key: Int) -> Position { splitmix.mix(splitmix.mix(seed) +% u64(key)) }
+
+fn server_id(seed: u64, number: Size) -> ServerId {
+  ServerId { position: hash(seed, 2 * number), number }
+}
+
+// Starts a step, which goes on as time passes. A post or a close needs a room that's open or
+// opening.
+pub fn Simulation.start(edit self, step: Step) {
+  match step {
+    :open => {
+      @rooms_opened += 1
+      priority = @rng.between(1, lowest_priority)
+      position = hash(@setup.seed, 2 * @rooms_opened + 1)
+      @submit(RoomId { priority, number: @rooms_opened, position }, :open)
+    }
+    :post => {
+      index = @pick_usable_room()
+      @posts_sent += 1
+      @submit(@usable_rooms[index], :post(@posts_sent))
+    }
+    :close => {
+      index = @pick_usable_room()
+      @submit(@usable_rooms.swap_remove(index), :close)
+    }
+    :join => @absorb(@cluster.start_server(server_id(@setup.seed, @cluster.servers.size + 1)))
+  }
+}
+
+pub fn Simulation.run_for(edit self, span: Duration) {
+  deadline = @transport.now + span
+  while @transport.next_delivery(deadline) is some(message) { @deliver(message) }
+}
+
+// Runs until no message is on its way.
+pub fn Simulation.settle(edit self) {
+  while @transport.next_delivery(none) is some(message) { @deliver(message) }
+  @audit.check_at_rest(@cluster.servers, @setup.slack)
+}
+
+fn Simulation.pick_usable_room(edit self) -> Size {
+  while @usable_rooms.is_empty() {
+    @deliver(@transport.next_delivery(none) else panic("a room is open or opening"))
+  }
+
+  @rng.below(@usable_rooms.size)
+}
+
+fn Simulation.submit(edit self, id: RoomId, action: Action) {
+  @absorb(@cluster.submit(Request { gateway: @rng.below(gateways), room: id, action }))
+}
+
+fn Simulation.deliver(edit self, take message: Message) { @absorb(@cluster.deliver(message)) }
+
+fn Simulation.absorb(edit self, take out: Output) {
+  for event in out.events {
+    @stats.observe(event)
+    if event is :answered(answer) and answer.outcome is :opened {
+      @usable_rooms.push(answer.search.request.room)
+    }
+  }
+
+  @audit.observe(out)
+  for message in take out.messages { @transport.send(out.node, message.recipient(), message) }
+}

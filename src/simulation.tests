@@ -1,0 +1,55 @@
+// The odds of loss are moderate so that runs are quick. A test below has the worst that are
+// allowed.
+type Odds = Int where 0 <= it <= 60
+type FewServers = Int where 1 <= it <= 6
+
+table Pause | span: Duration {
+  instant   | 0s
+  brief     | 5ms
+  long      | 200ms
+}
+
+fn play(setup: Setup, steps: [Step], pause: Pause) {
+  var simulation = Simulation(setup), open_rooms = 0
+  for step in steps {
+    // Two rooms open for each that closes, so that the servers fill up.
+    if step is :open or open_rooms == 0 {
+      simulation.start(:open)
+      open_rooms += 1
+    }
+
+    simulation.start(step)
+    if step is :open { open_rooms += 1 }
+    if step is :close { open_rooms -= 1 }
+    simulation.run_for(pause.span)
+  }
+
+  simulation.settle()
+  counted = simulation.stats
+  expect simulation.cluster.servers.map((_, server) => server.slots.hosted.size).sum() == open_rooms
+  expect counted.placements.total() == simulation.rooms_opened
+  expect counted.acknowledged_posts + counted.refused_posts == steps.count(step => step is :post)
+}
+
+test "the rules hold whatever users and the network do" (
+  seed: u64,
+  servers: FewServers,
+  odds: [Odds; 3],
+  steps: [Step; 60],
+  pause: Pause,
+) {
+  faults = Faults { loss: odds[0], duplicates: odds[1], partitions: odds[2], max_delay: 30ms }
+  for slack in [0, 25] {
+    play(Setup { seed, servers, slack: u16(slack), faults }, steps, pause)
+  }
+}
+
+test "the rules hold on a network that loses almost everything" {
+  (loss, partitions) = each((99, 0), (0, 99))
+  faults = Faults { loss, duplicates: 99, partitions, max_delay: 30ms }
+  play(
+    Setup { seed: 1, servers: 2, slack: 0, faults },
+    [:open, :post, :join, :open, :close, :post],
+    :brief,
+  )
+}
