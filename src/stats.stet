@@ -14,6 +14,11 @@ fn Histogram.add(edit self, length: Size) {
 
 pub fn Histogram.total(self) -> Size { @counts.sum() }
 
+// Counts the lengths from `low` to `high`, including both.
+pub fn Histogram.between(self, low: Size, high: Size) -> Size {
+  @counts.first_items(high).sum() - @counts.first_items(low - 1).sum()
+}
+
 pub fn Histogram.longest(self) -> Size { @counts.size }
 
 pub fn Histogram.mean(self) -> F64? {
