@@ -15,7 +15,7 @@ import ./transport { Transport }
 const gateways = 3
 const lowest_priority = 3
 
-pub type ServerCount = Size where it >= 1, "must be at least 1"
+pub type ServerCount = Int where it >= 1
 
 pub data Setup { seed: u64, servers: ServerCount, slack: Slack, faults: Faults }
 

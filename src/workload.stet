@@ -13,12 +13,13 @@ pub fn Workload.new(seed: u64, pace: Duration) -> Workload {
 }
 
 // Plays all of a mix, and then waits until things are quiet.
-pub fn Workload.play(edit self, take mix: Mix, edit simulation: Simulation) {
+pub fn Workload.play(edit self, mix: Mix, edit simulation: Simulation) {
   require mix.closes <= @open_rooms + mix.opens
   require mix.posts == 0 or @open_rooms + mix.opens > 0
 
-  while mix != Mix {} {
-    simulation.start(@draw(edit mix))
+  var left = mix
+  while left != Mix {} {
+    simulation.start(@draw(edit left))
     simulation.run_for(@pace)
   }
 

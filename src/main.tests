@@ -1,0 +1,72 @@
+// These run the real main on a simulated machine.
+import server/scenarios { CommandResult, run_command }
+
+fn with_tool(scene: fn()) { scenarios.run(main, autostart: false, scene) }
+
+// Returns what a run printed, and expects it to have passed its audit.
+fn output_of(arguments: Str) -> Text {
+  result = run_command(arguments)
+  expect result.exit_code == 0 and result.stderr == ""
+  expect result.stdout.ends_with("The audit found no broken rule.\n")
+  result.stdout
+}
+
+fn has_line(output: Str, words: Str) -> Bool {
+  output.lines().any(line => line.words().list().join(" ") == words)
+}
+
+test "a run depends on its seed alone" with scenarios {
+  with_tool(() => {
+    expect output_of("--seed 5") == output_of("--seed 5")
+    expect output_of("--seed 5") != output_of("--seed 6")
+  })
+}
+
+test "a lone server on a flawless network hosts every room and moves none" with scenarios {
+  with_tool(() => {
+    output = output_of(
+      "--servers 1 --joins 0 --rooms 8 --messages 20 --pace 1s --loss 0 --duplicates 0 --partitions 0"
+    )
+    for line in [
+      "Loads once 4 more opened, 4 closed and 0 servers joined",
+      "The average load is 8.0, and the highest is 8. With no ceiling it would be 8.",
+      "1 12 20",
+      "longest 1 1",
+      "pushed onward by a lower ceiling 0",
+      "pulled toward home 0",
+      "messages acknowledged 20",
+      "packets lost 0",
+      "packets cut off by a partition 0",
+      "packets duplicated 0",
+    ] {
+      expect has_line(output, line)
+    }
+  })
+}
+
+test "runs at the edges of the options" with scenarios {
+  arguments = each(
+    "--rooms 0 --messages 0",
+    "--rooms 0 --opens 1 --closes 1",
+    "--rooms 1 --opens 200 --closes 201",
+    "--servers 50 --rooms 3",
+    "--servers 1 --joins 40 --slack 0 --pace 0s",
+    "--slack 65535 --delay 1h --pace 1h --seed 18446744073709551615",
+    "--delay 1ms",
+  )
+  with_tool(() => { _ = output_of(arguments) })
+}
+
+test "impossible options are refused" with scenarios {
+  (arguments, message) = each(
+    ("--servers 0", "--servers must be at least 1"),
+    ("--loss 100", "--loss must be 0 to 99"),
+    ("--delay 0s", "--delay: must be from 1ms to 1h"),
+    ("--rooms 2 --opens 1 --closes 4", "--closes is more than --rooms and --opens together"),
+    ("--rooms 0", "--messages must be 0 if no room opens"),
+  )
+  with_tool(() => {
+    expect run_command(arguments)
+      == CommandResult { exit_code: 2, stderr: "rooms: {message} (see --help)\n" }
+  })
+}

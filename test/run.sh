@@ -1,0 +1,25 @@
+#!/bin/sh
+# Runs the built program at sizes that the other tests don't reach, and checks what it prints.
+set -e
+
+# Takes the number of rooms and then other options. As many rooms close as open, so both tables of
+# loads should add up to that number, with no server above its ceiling.
+check_run() {
+  rooms=$1
+  shift
+  "$PROGRAM" --rooms "$rooms" "$@" > out
+  grep -qx 'The audit found no broken rule.' out
+  tr -d , < out | awk -v rooms="$rooms" '
+    $2 ~ /%$/ { natural += $3; hosted += $4; if ($4 > $5) wrong = 1 }
+    /^The average load/ {
+      if (natural != rooms || hosted != rooms) wrong = 1
+      natural = hosted = 0
+      tables++
+    }
+    END { exit wrong || tables != 2 }
+  ' || { echo "wrong loads with --rooms $rooms $*"; cat out; exit 1; }
+}
+
+check_run 100
+check_run 20000 --servers 500 --joins 50 --messages 50000
+check_run 2000 --servers 40 --joins 40 --slack 0 --pace 0s --loss 40 --duplicates 30 --partitions 50
