@@ -54,7 +54,7 @@ fn Audit.check_event(edit self, node: Node, event: Event) {
       if request.action is :open { @rooms[request.room] = Record {} }
     }
     :answered(answer) => @check_answer(answer)
-    :passed(_) => {}
+    :new_ceiling(_) | :passed(_) | :reserved(_) => {}
     :accepted(room) => {
       edit record = @rooms[room.id]
       if record.whereabouts != :traveling { fail Violation.room(room.id, :two_hosts) }

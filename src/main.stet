@@ -25,6 +25,7 @@ data Options {
   partitions: Percent = 10,  // percentage of the time that the network is split in two
   delay: Delay = 20ms,       // longest time that a packet takes
   seed: u64 = 1,             // the same seed gives the same run
+  trace: Bool,               // also print each placement and move as it happens
 }
 
 Options is cli.Cli
@@ -37,7 +38,7 @@ fn Options.setup(self) -> Setup {
     max_delay: @delay,
   }
 
-  Setup { seed: @seed, servers: @servers, slack: @slack, faults }
+  Setup { seed: @seed, servers: @servers, slack: @slack, faults, is_traced: @trace }
 }
 
 // What happens once the first rooms are open.

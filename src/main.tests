@@ -70,3 +70,21 @@ test "impossible options are refused" with scenarios {
       == CommandResult { exit_code: 2, stderr: "rooms: {message} (see --help)\n" }
   })
 }
+
+test "a trace shows a chain of moves as it happens" with scenarios {
+  with_tool(() => {
+    output = output_of(
+      "--servers 3 --rooms 3 --opens 0 --joins 0 --slack 0 --messages 9 --pace 1s --seed 4 --trace"
+    )
+    chain = """
+        11.018s  server 2 closes room 1 (priority 2)
+        11.018s  server 2 keeps a slot for room 2 (priority 2)
+        11.030s  server 3 hands back room 2 (priority 2), as step 1 of a chain
+        11.030s  server 3 keeps a slot for room 3 (priority 2)
+        11.034s  server 2 accepts room 2 (priority 2) with 2 messages
+        11.081s  server 1 hands back room 3 (priority 2), as step 2 of a chain
+        11.084s  server 3 accepts room 3 (priority 2) with 2 messages
+      """
+    expect output.contains(chain)
+  })
+}

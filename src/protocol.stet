@@ -64,7 +64,9 @@ pub type ToGateway = answer(Answer) | joined(ServerId)
 pub type Event =
   | submitted(Request)
   | answered(Answer)
+  | new_ceiling(Size)
   | passed(RoomId)
+  | reserved(RoomId)
   | accepted(Room)
   | appended(RoomId, PostId)
   | left(RoomId, Departure)

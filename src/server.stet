@@ -60,7 +60,10 @@ pub fn Server.handle(edit self, take message: ToServer, edit out: Output) {
     :welcome(welcome) => @start_serving(welcome, edit out)
   }
 
-  while @slots.reserve_vacancy() is some(id) { @recall(id, next_step, edit out) }
+  while @slots.reserve_vacancy() is some(id) {
+    out.events.push(:reserved(id))
+    @recall(id, next_step, edit out)
+  }
 }
 
 spec fn Server.has_no_unused_vacancy(self) -> Bool {
@@ -196,6 +199,7 @@ fn Server.take_back(edit self, take room: Room, edit out: Output) {
 fn Server.adopt_ceiling(edit self, ceiling: Size, edit out: Output) {
   claim @slots.ceiling == ceiling
 
+  out.events.push(:new_ceiling(ceiling))
   while @slots.load() > ceiling {
     room = @slots.evict().room else continue
     out.events.push(:left(room.id, :evicted))

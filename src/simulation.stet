@@ -5,6 +5,7 @@ import splitmix
 import ./audit { Audit }
 import ./ceiling { Slack }
 import ./cluster { Cluster }
+import ./narration
 import ./network { Faults }
 import ./protocol { Action, Message, Node, Output, Request }
 import ./ring { Position, ServerId }
@@ -17,7 +18,13 @@ const lowest_priority = 3
 
 pub type ServerCount = Int where it >= 1
 
-pub data Setup { seed: u64, servers: ServerCount, slack: Slack, faults: Faults }
+pub data Setup {
+  seed: u64,
+  servers: ServerCount,
+  slack: Slack,
+  faults: Faults,
+  is_traced: Bool = false,
+}
 
 pub type Step = open | post | close | join
 
@@ -101,6 +108,10 @@ fn Simulation.deliver(edit self, take message: Message) { @absorb(@cluster.deliv
 
 fn Simulation.absorb(edit self, take out: Output) {
   for event in out.events {
+    if @setup.is_traced and narration.line(@transport.now, out.node, event) is some(line) {
+      Console.print(line)
+    }
+
     @stats.observe(event)
     if event is :answered(answer) and answer.outcome is :opened {
       @usable_rooms.push(answer.search.request.room)

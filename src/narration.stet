@@ -1,0 +1,20 @@
+// The lines of --trace, which follow the rooms and leave out the chat.
+import ./protocol { Event, Node }
+
+pub fn line(now: Duration, node: Node, event: Event) -> Text? {
+  :server(server) = node else return none
+  "{now.float_seconds().to_fixed(3).pad_start(8)}s  {server} {try deed(event)}"
+}
+
+fn deed(event: Event) -> Text? {
+  match event {
+    :new_ceiling(ceiling) => "has a ceiling of {ceiling}"
+    :passed(id) => "is full, and passes on {id}"
+    :reserved(id) => "keeps a slot for {id}"
+    :accepted(room) => "accepts {room.id} with {room.history.size.with_noun("message", "messages")}"
+    :left(id, :closed) => "closes {id}"
+    :left(id, :evicted) => "pushes {id} onward"
+    :left(id, :recalled(step)) => "hands back {id}, as step {step} of a chain"
+    :submitted(_) | :answered(_) | :appended(_, _) => none
+  }
+}
