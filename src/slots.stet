@@ -29,7 +29,7 @@ pub fn Slots.admit(edit self, take room: Room) -> Room? {
     some(refused) => refused == old room and @waiting.has(refused.id)
   }
 
-  claim keeps_other_rooms(old self, self, old room.id)
+  claim changes_only(old self, self, old room.id)
 
   id = room.id
   was_expected = @incoming.remove(id) is not none
@@ -45,7 +45,7 @@ pub fn Slots.admit(edit self, take room: Room) -> Room? {
 // Records a room that overflowed past this server's position before the server joined.
 pub fn Slots.remember(edit self, id: RoomId) {
   claim @waiting.has(id) and identical(@hosted, old @hosted)
-  claim keeps_other_rooms(old self, self, id)
+  claim changes_only(old self, self, id)
 
   _ = @waiting.put(id, ())
 }
@@ -54,9 +54,7 @@ pub fn Slots.remember(edit self, id: RoomId) {
 pub fn Slots.reserve_vacancy(edit self) -> RoomId? {
   claim (result is none) == old (@load() == @ceiling or @waiting.size == 0)
   claim if result is some(chosen) {
-    (old @waiting).has(chosen)
-      and @incoming.has(chosen)
-      and keeps_other_rooms(old self, self, chosen)
+    (old @waiting).has(chosen) and @incoming.has(chosen) and changes_only(old self, self, chosen)
   }
 
   claim if result is some(chosen) {
@@ -65,7 +63,8 @@ pub fn Slots.reserve_vacancy(edit self) -> RoomId? {
     }
   }
 
-  claim identical(@hosted, old @hosted)
+  claim if result is some(chosen) { not @waiting.has(chosen) }
+  claim identical(@hosted, old @hosted) and @ceiling == old @ceiling
 
   if @load() == @ceiling { return none }
   chosen = (try @waiting.pop_first()).key
@@ -77,7 +76,7 @@ pub fn Slots.reserve_vacancy(edit self) -> RoomId? {
 pub fn Slots.release(edit self, id: RoomId) -> Room? {
   claim result == (old @hosted).get(id)
   claim not (@hosted.has(id) or @incoming.has(id) or @waiting.has(id))
-  claim keeps_other_rooms(old self, self, id)
+  claim changes_only(old self, self, id)
 
   _ = @waiting.remove(id)
   _ = @incoming.remove(id)
@@ -100,7 +99,7 @@ pub fn Slots.evict(edit self) -> Evicted {
     none => identical(@hosted, old @hosted)
   }
 
-  claim keeps_other_rooms(old self, self, result.id)
+  claim changes_only(old self, self, result.id)
 
   last_hosted = @hosted.last()?.key
   last_incoming = @incoming.last()?.key
@@ -131,13 +130,15 @@ pub fn Slots.append(edit self, id: RoomId, post: PostId) -> Size {
     and @hosted.get(id) is some(after)
     and after.history == before.history + [post]
     and result == before.history.size
-  claim keeps_other_rooms(old self, self, id)
+  claim changes_only(old self, self, id)
 
   edit room = @hosted.get(id) else panic("only a room's host adds to it")
   room.append(post)
 }
 
-pub spec fn keeps_other_rooms(before: Slots, after: Slots, id: RoomId) -> Bool {
+// The ceiling and every other room are as they were.
+pub spec fn changes_only(before: Slots, after: Slots, id: RoomId) -> Bool {
+  if after.ceiling != before.ceiling { return false }
   every other: RoomId {
     if other != id {
       after.hosted.get(other) == before.hosted.get(other)
