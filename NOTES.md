@@ -20,3 +20,18 @@ SPEC.md leaves these open. Each is followed by what the program does today.
 4. No open room is lost, and no room is served by two servers at once.
 5. Every request is answered exactly once, and an open room is never reported missing.
 6. Once things are quiet, a room is away from home only if every server that it passed is full.
+
+## Other rules
+- A server's current ceiling is the last that it has heard from the registry. It has no slots until
+  it hears one, and no announced ceiling is below 1. Older servers get the odd slots.
+- A room that has been recalled to a server nearer its home doesn't compete for other vacancies.
+- A slot that's kept for a room isn't taken away for a better room that overflows later.
+- A room that every server refuses is parked at the end of its lap until there's a vacancy. It has
+  no slot meanwhile, and requests for it wait.
+- Messages are ordered as they reach the room, so two that are in flight at once may swap. One that
+  arrives after its room has closed is refused. Closing a room discards its messages.
+- A search's length is the number of visits to servers, including the first and the last.
+- A move is counted when a room leaves its host, even if a falling ceiling sends it back there.
+- The simulation has three gateways, and gives each room a priority from 1 to 3 at random.
+- Fault percentages go up to 99, so that every run can end. `--delay` and `--pace` go up to an hour,
+  which keeps the simulated clock far from overflow.
