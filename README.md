@@ -39,8 +39,9 @@ join. The report begins like this, where `natural` is the load with no ceiling:
     11.081s  server 1 hands back room 3 (priority 2), as step 2 of a chain
     11.084s  server 3 accepts room 3 (priority 2) with 2 messages
 
-It exits with 1 if its audit finds a broken rule, and with 2 for a wrong option. A million rooms on
-8 servers take about 25 seconds and 700 MB.
+It exits with 1 if its audit finds a broken rule, and with 2 for a wrong option. Sizes are limited
+only by memory, and it exits with 102 if that runs out. A million rooms on 8 servers take about 25
+seconds and 700 MB.
 
 ## The code
 
