@@ -4,6 +4,7 @@ import ./protocol { Answer, Event, Node, Output, Request }
 import ./ring { Ring, ServerId }
 import ./room { PostId, RoomId }
 import ./server { Server }
+import ./slots { Slots }
 
 pub type Violation = room(RoomId, RoomProblem) | server(ServerId, ServerProblem)
 
@@ -94,7 +95,19 @@ fn Audit.check_answer(edit self, answer: Answer) {
 // Checks the servers' own state, once no message is on its way.
 pub fn Audit.check_at_rest(self, servers: Map<ServerId, Server>, slack: Slack) {
   if @unanswered.keys().first() is some(request) { fail Violation.room(request.room, :no_answer) }
+  for id, server in servers {
+    if not server.is_idle() { fail Violation.server(id, :unfinished) }
+  }
 
+  var placement = Placement()
+  for id, server in servers { placement[id] = server.slots }
+  @check_placement(placement, slack)
+}
+
+// Only the servers' slots, so that a test can make up ones that no real server would have.
+type Placement = Map<ServerId, read Slots>
+
+fn Audit.check_placement(self, servers: Placement, slack: Slack) {
   ring = Ring(servers.keys())
   var rooms_known = Map.of(servers.keys(), id => (id, 0)), open_rooms = 0
   for id, record in @rooms {
@@ -104,29 +117,23 @@ pub fn Audit.check_at_rest(self, servers: Map<ServerId, Server>, slack: Slack) {
   }
 
   fair_share = (open_rooms * (100 + Int(slack))).ceil_div(100 * servers.size)
-  for id, server in servers {
-    if not server.is_idle() { fail Violation.server(id, :unfinished) }
-    if server.slots.hosted.size > fair_share { fail Violation.server(id, :overloaded) }
-    if server.slots.hosted.size + server.slots.waiting.size != rooms_known[id] {
+  for id, slots in servers {
+    if slots.hosted.size > fair_share { fail Violation.server(id, :overloaded) }
+    if slots.hosted.size + slots.waiting.size != rooms_known[id] {
       fail Violation.server(id, :stale_room)
     }
   }
 }
 
 // Returns the servers from an open room's home to its host.
-fn checked_trail(
-  id: RoomId,
-  record: Record,
-  ring: Ring,
-  servers: Map<ServerId, Server>,
-) -> List<ServerId> {
+fn checked_trail(id: RoomId, record: Record, ring: Ring, servers: Placement) -> List<ServerId> {
   :hosted(:server(host)) = record.whereabouts else fail Violation.room(id, :lost)
-  room = servers[host].slots.hosted.get(id) else fail Violation.room(id, :lost)
+  room = servers[host].hosted.get(id) else fail Violation.room(id, :lost)
   if room.history != record.transcript { fail Violation.room(id, :history_changed) }
 
   var trail = List<ServerId>(), next = ring.home(id.position)
   while next != host {
-    slots = servers[next].slots
+    slots = servers[next]
     if not slots.waiting.has(id) { fail Violation.room(id, :broken_trail) }
     if slots.hosted.size < slots.ceiling { fail Violation.room(id, :not_pulled_home) }
     trail.push(next)

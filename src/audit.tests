@@ -1,6 +1,6 @@
 // The other tests rely on the audit, so these show it some nodes that misbehave.
 import ./bench { Bench, at }
-import ./protocol { Action, Outcome, Search }
+import ./protocol { Action, Outcome, Search, ToServer }
 import ./room { Room }
 
 const lobby = RoomId { priority: 1, number: 1, position: 1 }
@@ -66,4 +66,95 @@ test "at rest, the audit notices a lost room, a stale one and an unfair load" {
   audit.sees_open(annex, 1)
   audit.check_at_rest(bench.servers, 1)
   expect audit.check_at_rest(bench.servers, 0) fails Violation.server(_, :overloaded)
+}
+
+// An audit that has seen both rooms open, and servers that host them where it saw.
+fn with_annex_displaced() -> (Audit, Bench) {
+  var audit = Audit(), bench = Bench([1, 2], 1)
+  audit.sees_open(lobby, 1)
+  audit.sees_open(annex, 2)
+  for id in [lobby, annex] { bench.ask(id, :open) }
+  audit.check_at_rest(bench.servers, 0)
+  (audit, bench)
+}
+
+// Has a server handle a message, and loses all that it sends.
+fn Bench.handle_muted(edit self, server: Size, take message: ToServer) {
+  var out = Output { node: :server(at(server)) }
+  @servers[at(server)].handle(message, edit out)
+}
+
+test "at rest, the audit notices a room beyond a server with just one slot to spare" {
+  (audit, bench) = with_annex_displaced()
+  var roomy = copy bench.servers[at(1)].slots, placement = Placement()
+  roomy.set_ceiling(2)
+  placement[at(1)] = roomy
+  placement[at(2)] = bench.servers[at(2)].slots
+  expect audit.check_placement(placement, 0) fails Violation.room(annex, :not_pulled_home)
+}
+
+test "at rest, the audit notices a server that doesn't remember a room that passed it" {
+  var (audit, bench) = with_annex_displaced()
+  bench.handle_muted(1, :forget(annex))
+  expect audit.check_at_rest(bench.servers, 0) fails Violation.room(annex, :broken_trail)
+}
+
+test "at rest, the audit notices a host whose room has other messages than it saw stored" {
+  var (audit, bench) = with_annex_displaced()
+  audit.sees(2, [:appended(annex, 7)])
+  if each(true, false) { bench.ask(annex, :post(8)) }
+  expect audit.check_at_rest(bench.servers, 0) fails Violation.room(annex, :history_changed)
+}
+
+test "at rest, the audit notices a room that left its host and never arrived" {
+  var (audit, bench) = with_annex_displaced()
+  audit.sees(2, [:left(annex, :recalled(1))])
+  expect audit.check_at_rest(bench.servers, 0) fails Violation.room(annex, :lost)
+}
+
+test "at rest, the audit notices a server that was never welcomed" {
+  var (audit, bench) = with_annex_displaced()
+  bench.join(3, ceiling: 1)
+  expect audit.check_at_rest(bench.servers, 0) fails Violation.server(_, :unfinished)
+
+  bench.settle()
+  audit.check_at_rest(bench.servers, 0)
+}
+
+test "at rest, the audit notices a server that was left in the middle of a move" {
+  stray = RoomId { priority: 1, number: 3, position: 2 }
+  overflow = ToServer.overflow(Room(stray))
+  messages: List<ToServer> = each(
+    [:overflow(Room(RoomId { ..stray, position: 1 }))],  // It's parked.
+    [overflow, :ceiling(2)],  // A slot is kept for it.
+    [overflow, :ceiling(2), :ceiling(1)],  // It has been asked for, and has lost its slot.
+    [overflow, :recall(stray, 1)],  // It's promised to the predecessor.
+  )
+  var (audit, bench) = with_annex_displaced()
+  for message in messages { bench.handle_muted(2, message) }
+  expect audit.check_at_rest(bench.servers, 0) fails Violation.server(_, :unfinished)
+}
+
+test "the audit notices an answer of the wrong kind, and a close that didn't happen" {
+  (action, outcome) = each(
+    (Action.post(8), Outcome.opened),
+    (:post(8), :closed),
+    (:post(8), :posted(0)),
+    (:close, :closed),
+    (:close, :no_such_room),
+    (:open, :no_such_room),
+  )
+  var audit = after_a_post()
+  request = asking(action, if action is :open { annex } else { lobby })
+  expect audit.sees(1, [:submitted(request), answered(request, outcome)]) fails Violation.room(
+    _, :wrong_answer,
+  )
+}
+
+test "the audit notices a room that leaves the wrong server, or comes back once it has closed" {
+  var audit = after_a_post()
+  expect audit.sees(2, [:left(lobby, :closed)]) fails Violation.room(lobby, :wrong_host)
+
+  audit.sees(1, [:left(lobby, :closed)])
+  expect audit.sees(1, [:accepted(Room(lobby))]) fails Violation.room(lobby, :two_hosts)
 }
