@@ -158,3 +158,5 @@ test "the audit notices a room that leaves the wrong server, or comes back once 
   audit.sees(1, [:left(lobby, :closed)])
   expect audit.sees(1, [:accepted(Room(lobby))]) fails Violation.room(lobby, :two_hosts)
 }
+
+expect "{Violation.room(lobby, :lost)}" == "room 1 (priority 1) is open, but no server hosts it"

@@ -1,6 +1,7 @@
 import cli
 import io
 import system
+import ./audit { Audit }
 import ./ceiling { Slack }
 import ./network { Delay, Faults, Percent }
 import ./report
@@ -58,8 +59,11 @@ fn Options.churn(self) -> Mix {
 
 fn print_section(title: Str, body: Str) { Console.print("{title}\n{body}") }
 
-fn run(options: Options, churn: Mix) {
-  var world = Simulation(options.setup()), users = Workload(options.seed, options.pace)
+fn run(options: Options, churn: Mix, edit world: Simulation) {
+  // Each of the two phases ends with the audit at rest.
+  claim if succeeds { Audit.check_at_rest.calls.size == 2 }
+
+  var users = Workload(options.seed, options.pace)
   users.play(Mix { opens: options.rooms }, edit world)
   print_section(
     "Loads once {options.rooms.with_noun("room", "rooms")} opened (# at home, + from elsewhere, . free)",
@@ -81,12 +85,19 @@ fn run(options: Options, churn: Mix) {
   Console.print("The audit found no broken rule.")
 }
 
-fn main() -> u8 {
-  options = cli.read<Options>("rooms") catch e { return cli.report(e) }
-  churn = options.churn() catch e { return cli.report(e) }
-  run(options, churn) catch violation {
+fn run_to_exit_code(options: Options, churn: Mix, take world: Simulation) -> u8 {
+  run(options, churn, edit world) catch violation {
     return io.report(1, "rooms: a rule was broken: {system.unquoted_line("{violation}")}")
   }
 
   0
+}
+
+fn main() -> u8 {
+  // Nothing swallows a broken rule.
+  claim if Audit.observe failed _ or Audit.check_at_rest failed _ { result == 1 }
+
+  options = cli.read<Options>("rooms") catch e { return cli.report(e) }
+  churn = options.churn() catch e { return cli.report(e) }
+  run_to_exit_code(options, churn, Simulation(options.setup()))
 }

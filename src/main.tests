@@ -1,5 +1,7 @@
 // These run the real main on a simulated machine.
 import server/scenarios { CommandResult, run_command }
+import ./bench { at }
+import ./cluster { Cluster }
 
 fn with_tool(scene: fn()) { scenarios.run(main, autostart: false, scene) }
 
@@ -86,5 +88,24 @@ test "a trace shows a chain of moves as it happens" with scenarios {
         11.084s  server 3 accepts room 3 (priority 2) with 2 messages
       """
     expect output.contains(chain)
+  })
+}
+
+// The audit allows no slack, but this registry deals out plenty. Server 1 is every room's home.
+fn run_with_lax_registry(rooms: Size, opens: Size) -> u8 {
+  options = Options { servers: 2, rooms, opens, closes: 0, slack: 0, trace: false }
+  cluster = Cluster([at(1), at(2)], simulation.gateways, slack: 100)
+  run_to_exit_code(options, Mix { opens }, Simulation.of(options.setup(), cluster))
+}
+
+test "a rule that's broken in either phase ends the command with 1, and is named" with scenarios {
+  (rooms, opens, tables) = each((2, 0, 0), (1, 1, 1))
+  scenarios.run(() => run_with_lax_registry(rooms, opens), autostart: false, () => {
+    result = run_command("")
+    expect result.exit_code == 1
+    expect result.stderr
+      == "rooms: a rule was broken: server 1 has more than its share of the rooms\n"
+    expect result.stdout.count("Loads once") == tables
+    expect not result.stdout.contains("no broken rule")
   })
 }

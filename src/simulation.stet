@@ -13,7 +13,7 @@ import ./room { RoomId }
 import ./stats { Stats }
 import ./transport { Transport }
 
-const gateways = 3
+pub const gateways = 3
 const lowest_priority = 3
 
 pub type ServerCount = Int where it >= 1
@@ -43,9 +43,14 @@ pub type Simulation {
 
 pub fn Simulation.new(setup: Setup) -> Simulation {
   servers = List.filled_by(setup.servers, index => server_id(setup.seed, index + 1))
+  Simulation.of(setup, Cluster(servers, gateways, setup.slack))
+}
+
+// The audit goes by the setup, so a test can break a rule with a cluster that doesn't match it.
+pub fn Simulation.of(setup: Setup, take cluster: Cluster) -> Simulation {
   Simulation {
     setup,
-    cluster: Cluster(servers, gateways, setup.slack),
+    cluster,
     transport: Transport(setup.faults, random.stream(setup.seed, 0)),
     rng: random.stream(setup.seed, 1),
   }
@@ -82,17 +87,25 @@ pub fn Simulation.start(edit self, step: Step) {
 }
 
 pub fn Simulation.run_for(edit self, span: Duration) {
+  claim if succeeds { Audit.observe never failed }
+
   deadline = @transport.now + span
   while @transport.next_delivery(deadline) is some(message) { @deliver(message) }
 }
 
 // Runs until no message is on its way.
 pub fn Simulation.settle(edit self) {
+  claim if succeeds {
+    Audit.observe never failed and Audit.check_at_rest returned _
+  }
+
   while @transport.next_delivery(none) is some(message) { @deliver(message) }
   @audit.check_at_rest(@cluster.servers, @setup.slack)
 }
 
 fn Simulation.pick_usable_room(edit self) -> Size {
+  claim if succeeds { Audit.observe never failed }
+
   while @usable_rooms.is_empty() {
     @deliver(@transport.next_delivery(none) else panic("a room is open or opening"))
   }
@@ -107,6 +120,8 @@ fn Simulation.submit(edit self, id: RoomId, action: Action) {
 fn Simulation.deliver(edit self, take message: Message) { @absorb(@cluster.deliver(message)) }
 
 fn Simulation.absorb(edit self, take out: Output) {
+  claim if succeeds { Audit.observe returned _ }
+
   for event in out.events {
     if @setup.is_traced and narration.line(@transport.now, out.node, event) is some(line) {
       Console.print(line)

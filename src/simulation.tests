@@ -53,3 +53,27 @@ test "the rules hold on a network that loses almost everything" {
     :brief,
   )
 }
+
+fn with_one_room() -> Simulation {
+  faults = Faults { loss: 0, duplicates: 0, partitions: 0, max_delay: 30ms }
+  var simulation = Simulation(Setup { seed: 1, servers: 2, slack: 0, faults })
+  simulation.start(:open)
+  simulation.settle()
+  simulation
+}
+
+test "a run fails as it comes to rest if a request was lost" {
+  var simulation = with_one_room()
+  simulation.start(:post)
+  _ = simulation.transport.next_delivery(none)
+  simulation.run_for(1s)
+  expect simulation.settle() fails audit.Violation.room(_, :no_answer)
+}
+
+test "a run fails on its way if a request was delivered twice" {
+  var simulation = with_one_room()
+  simulation.start(:post)
+  request = simulation.transport.next_delivery(none) else panic("a post is on its way")
+  for _ in 0..2 { simulation.deliver(request) }
+  expect simulation.run_for(1s) fails audit.Violation.room(_, :extra_answer)
+}

@@ -1,6 +1,7 @@
 // What happens during a run. First the rooms open. Then, in a random mix, users chat, rooms open
 // and close, and servers join.
 import random
+import ./audit { Audit }
 import ./simulation { Simulation, Step }
 
 // The steps of a phase that are still to come.
@@ -16,6 +17,7 @@ pub fn Workload.new(seed: u64, pace: Duration) -> Workload {
 pub fn Workload.play(edit self, mix: Mix, edit simulation: Simulation) {
   require mix.closes <= @open_rooms + mix.opens
   require mix.posts == 0 or @open_rooms + mix.opens > 0
+  claim if succeeds { Audit.observe never failed }
 
   var left = mix
   while left != Mix {} {
