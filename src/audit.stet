@@ -1,4 +1,7 @@
 // Checks the rules that no one node can see, by watching all of them.
+part slot_audit
+
+import sorted { SortedSet }
 import ./ceiling { Slack }
 import ./protocol { Answer, Event, Node, Output, Request }
 import ./ring { Ring, ServerId }
@@ -18,9 +21,12 @@ pub table RoomProblem | words: Str {
   no_answer           | "had a request that was never answered"
   broken_trail        | "isn't remembered by a server that it passed"
   not_pulled_home     | "is beyond a server that has space"
+  passed_over         | "saw a vacancy that it overflowed past go to a lower-priority room"
+  turned_away         | "was refused a slot, or lost one, for no reason"
 }
 
 pub table ServerProblem | words: Str {
+  over_ceiling          | "went beyond its ceiling"
   overloaded            | "has more than its share of the rooms"
   unfinished            | "was left in the middle of a move or a join"
   stale_room            | "keeps or remembers a room that it shouldn't"
@@ -37,15 +43,31 @@ pub Violation is Shown {
 
 type Whereabouts = traveling | hosted(Node) | closed
 
-type Record { whereabouts: Whereabouts = :traveling, transcript: List<PostId> = [] }
+type Record {
+  whereabouts: Whereabouts = :traveling,
+  transcript: List<PostId> = [],
+  journey: Journey = Journey {},
+}
 
 // It takes it that users write to a room, or close it, only once they've been told that it's open.
-pub type Audit { rooms: Map<RoomId, Record> = Map(), unanswered: Set<Request> = Set() }
+pub type Audit {
+  ring: Ring,
+  ledgers: Map<ServerId, Ledger>,
+  rooms: Map<RoomId, Record> = Map(),
+  unanswered: Set<Request> = Set(),
+}
 
-pub fn Audit.new() -> Audit { Audit {} }
+pub fn Audit.new(servers: [ServerId]) -> Audit {
+  Audit { ring: Ring(servers), ledgers: Map.of(servers, id => (id, Ledger {})) }
+}
 
 pub fn Audit.observe(edit self, out: Output) {
-  for event in out.events { @check_event(out.node, event) }
+  if out.events.is_empty() { return }
+  if out.node is :server(server) {
+    @check_server_step(server, out.events)
+  } else {
+    for event in out.events { @check_event(out.node, event) }
+  }
 }
 
 fn Audit.check_event(edit self, node: Node, event: Event) {
@@ -55,7 +77,7 @@ fn Audit.check_event(edit self, node: Node, event: Event) {
       if request.action is :open { @rooms[request.room] = Record {} }
     }
     :answered(answer) => @check_answer(answer)
-    :new_ceiling(_) | :passed(_) | :reserved(_) => {}
+    :new_ceiling(_) | :passed(_) | :reserved(_) | :unreserved(_) => {}  // in slot_audit.stet
     :accepted(room) => {
       edit record = @rooms[room.id]
       if record.whereabouts != :traveling { fail Violation.room(room.id, :two_hosts) }

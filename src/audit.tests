@@ -5,6 +5,7 @@ import ./room { Room }
 
 const lobby = RoomId { priority: 1, number: 1, position: 1 }
 const annex = RoomId { priority: 1, number: 2, position: 1 }
+const attic = RoomId { priority: 2, number: 0, position: 1 }
 
 fn asking(action: Action, id: RoomId = lobby) -> Request {
   Request { gateway: 0, room: id, action }
@@ -26,9 +27,16 @@ fn Audit.sees_open(edit self, id: RoomId, host: Size) {
   ])
 }
 
+// The servers are numbered from 1.
+fn with_ceilings(ceilings: [Size]) -> Audit {
+  var audit = Audit([at(1)])
+  for index, ceiling in ceilings { audit.sees(index + 1, [:new_ceiling(ceiling)]) }
+  audit
+}
+
 // Server 1 hosts the lobby, and has just stored message 7.
 fn after_a_post() -> Audit {
-  var audit = Audit()
+  var audit = with_ceilings([2, 2])
   audit.sees_open(lobby, 1)
   audit.sees(1, [:submitted(asking(:post(7))), :appended(lobby, 7)])
   audit
@@ -42,7 +50,7 @@ test "the audit notices a second host" {
 
 test "the audit notices a move that drops a message" {
   var audit = after_a_post()
-  audit.sees(1, [:left(lobby, :evicted)])
+  audit.sees(1, [:new_ceiling(0), :left(lobby, :evicted)])
   expect audit.sees(2, [:accepted(Room(lobby))]) fails Violation.room(_, :history_changed)
 }
 
@@ -56,7 +64,7 @@ test "the audit notices an answer that's missing, wrong or repeated" {
 }
 
 test "at rest, the audit notices a lost room, a stale one and an unfair load" {
-  var audit = Audit(), bench = Bench([1, 2], 2)
+  var audit = with_ceilings([2, 2]), bench = Bench([1, 2], 2)
   audit.sees_open(lobby, 1)
   expect audit.check_at_rest(bench.servers, 0) fails Violation.room(_, :lost)
 
@@ -70,7 +78,7 @@ test "at rest, the audit notices a lost room, a stale one and an unfair load" {
 
 // An audit that has seen both rooms open, and servers that host them where it saw.
 fn with_annex_displaced() -> (Audit, Bench) {
-  var audit = Audit(), bench = Bench([1, 2], 1)
+  var audit = with_ceilings([1, 1]), bench = Bench([1, 2], 1)
   audit.sees_open(lobby, 1)
   audit.sees_open(annex, 2)
   for id in [lobby, annex] { bench.ask(id, :open) }
@@ -108,6 +116,7 @@ test "at rest, the audit notices a host whose room has other messages than it sa
 
 test "at rest, the audit notices a room that left its host and never arrived" {
   var (audit, bench) = with_annex_displaced()
+  audit.sees(1, [:new_ceiling(2), :reserved(annex)])
   audit.sees(2, [:left(annex, :recalled(1))])
   expect audit.check_at_rest(bench.servers, 0) fails Violation.room(annex, :lost)
 }
@@ -160,3 +169,118 @@ test "the audit notices a room that leaves the wrong server, or comes back once 
 }
 
 expect "{Violation.room(lobby, :lost)}" == "room 1 (priority 1) is open, but no server hosts it"
+
+// Servers 1, 3 and 5 are full, and host the lobby, the attic and the annex in that order.
+fn with_two_overflowed() -> Audit {
+  var audit = Audit([1, 3, 5].map(at))
+  for id in [lobby, attic, annex] { audit.sees(1, [:submitted(asking(:open, id))]) }
+  audit.sees(1, [:new_ceiling(1), :accepted(Room(lobby)), :passed(attic), :passed(annex)])
+  audit.sees(3, [:new_ceiling(1), :accepted(Room(attic)), :passed(annex)])
+  audit.sees(5, [:new_ceiling(1), :accepted(Room(annex))])
+  audit
+}
+
+// The same, once the lobby has closed and server 1 keeps its slot for the annex.
+fn with_annex_recalled() -> Audit {
+  var audit = with_two_overflowed()
+  audit.sees(1, [:left(lobby, :closed), :reserved(annex)])
+  audit
+}
+
+test "the audit notices a vacancy that goes to a lower priority, or to no room" {
+  var audit = with_two_overflowed()
+  choice: List<Event> = each([:reserved(attic)], [])
+  problem: RoomProblem = if choice.is_empty() { :not_pulled_home } else { :passed_over }
+  expect audit.sees(1, [Event.left(lobby, :closed)] + choice) fails Violation.room(annex, problem)
+}
+
+test "the audit notices a new room that takes a vacancy ahead of a better one" {
+  var audit = with_two_overflowed()
+  late = RoomId { ..annex, number: 3 }
+  expect audit.sees(1, [
+    :submitted(asking(:open, late)),
+    :new_ceiling(2),
+    :accepted(Room(late)),
+  ]) fails Violation.room(annex, :passed_over)
+}
+
+test "the audit knows which rooms passed a new server's position before it joined" {
+  var audit = with_two_overflowed()
+  expect audit.sees(2, [:new_ceiling(1), :reserved(attic)]) fails Violation.room(
+    annex, :passed_over,
+  )
+  expect audit.sees(4, [:new_ceiling(1), :reserved(attic)]) fails Violation.server(_, :stale_room)
+}
+
+test "the audit knows that a room overflowed past a server that never said so, or lies past zero" {
+  var audit = with_ceilings([0, 0, 1, 0])
+  id = RoomId { ..lobby, position: 4 }
+  audit.sees_open(id, 3)
+  expect audit.sees(each(4, 1, 2), [:new_ceiling(1)]) fails Violation.room(_, :not_pulled_home)
+}
+
+test "the audit counts a room that was passed or pushed on, before it arrives anywhere" {
+  var audit = with_ceilings([1])
+  audit.sees(1, [:submitted(asking(:open))])
+  events: List<Event> = each(
+    [:new_ceiling(0), :passed(lobby)],
+    [:accepted(Room(lobby)), :new_ceiling(0), :left(lobby, :evicted)],
+  )
+  audit.sees(1, events)
+  expect audit.sees(1, [:new_ceiling(1)]) fails Violation.room(lobby, :not_pulled_home)
+}
+
+test "the audit lets a server choose a room that has just closed, or skip it" {
+  var audit = with_two_overflowed()
+  audit.sees(5, [:left(annex, :closed)])
+  expect audit.sees(1, [:new_ceiling(2), :reserved(each(annex, attic))]) succeeds
+}
+
+test "the audit lets a recalled room be skipped only until it overflows again" {
+  var audit = with_annex_recalled()
+  audit.sees(2, [:new_ceiling(1), :reserved(attic)])
+  audit.sees(5, [:left(annex, :recalled(1))])
+  audit.sees(1, [:new_ceiling(0), :unreserved(annex), :passed(annex)])
+  audit.sees(2, [:passed(annex)])
+  expect audit.sees(2, [:new_ceiling(2)]) fails Violation.room(annex, :not_pulled_home)
+}
+
+test "the audit counts a room again once it has lost the slot that was kept for it" {
+  var audit = with_annex_recalled()
+  audit.sees(1, [:new_ceiling(0), :unreserved(annex)])
+  expect audit.sees(1, [:new_ceiling(1), :reserved(attic)]) fails Violation.room(
+    annex, :passed_over,
+  )
+}
+
+test "the audit notices a load beyond the ceiling, counting rooms on their way in" {
+  var audit = with_annex_recalled()
+  late = RoomId { ..annex, number: 3 }
+  events: List<Event> = each(
+    [:new_ceiling(0)],
+    [:reserved(attic), :new_ceiling(2)],
+    [:submitted(asking(:open, late)), :accepted(Room(late)), :new_ceiling(2)],
+  )
+  expect audit.sees(1, events) fails Violation.server(_, :over_ceiling)
+}
+
+test "the audit notices a room that's refused a slot, or loses one, for no reason" {
+  var audit = with_annex_recalled()
+  late = RoomId { ..annex, number: 3, position: 5 }
+  step: (Size, List<Event>) = each(
+    (1, [:passed(annex)]),
+    (1, [:unreserved(annex)]),
+    (3, [:left(attic, :evicted)]),
+    (3, [:left(attic, :recalled(1))]),
+    (5, [:submitted(asking(:open, late)), :new_ceiling(2), :passed(late)]),
+  )
+  expect audit.sees(step.0, step.1) fails Violation.room(_, :turned_away)
+}
+
+test "the audit notices a slot that's kept twice, or given up and never kept" {
+  var audit = with_annex_recalled()
+  expect audit.sees(
+    1,
+    each([Event.new_ceiling(2), :reserved(annex)], [:new_ceiling(0), :unreserved(attic)]),
+  ) fails Violation.server(_, :stale_room)
+}

@@ -15,6 +15,6 @@ fn deed(event: Event) -> Text? {
     :left(id, :closed) => "closes {id}"
     :left(id, :evicted) => "pushes {id} onward"
     :left(id, :recalled(step)) => "hands back {id}, as step {step} of a chain"
-    :submitted(_) | :answered(_) | :appended(_, _) => none
+    :submitted(_) | :answered(_) | :appended(_, _) | :unreserved(_) => none
   }
 }

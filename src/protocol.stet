@@ -67,6 +67,7 @@ pub type Event =
   | new_ceiling(Size)
   | passed(RoomId)
   | reserved(RoomId)
+  | unreserved(RoomId)  // The room lost its slot before it arrived.
   | accepted(Room)
   | appended(RoomId, PostId)
   | left(RoomId, Departure)

@@ -24,7 +24,7 @@ type Heard = List<List<u8>>
 
 data InFlight { from: Node, message: Message }
 
-data World { cluster: Cluster, audit: Audit = Audit(), in_flight: List<InFlight> = [] }
+data World { cluster: Cluster, audit: Audit, in_flight: List<InFlight> = [] }
 
 fn index_of(node: Node) -> u8 { u8(nodes.find(node) else panic("every node is listed")) }
 
@@ -75,7 +75,8 @@ fn World.start(edit self, stimulus: Stimulus) {
 
 // Gives each server one room, numbered from 1, and then races the stimuli.
 fn race(servers: [Size], stimuli: [Stimulus]) {
-  var world = World { cluster: Cluster(servers.map(at), gateways: 1, slack: slack) }
+  ids = servers.map(at)
+  var world = World { cluster: Cluster(ids, gateways: 1, slack: slack), audit: Audit(ids) }
   for number in 1..=servers.size {
     world.start(:ask(number, :open))
     while not world.in_flight.is_empty() { world.deliver(0) }

@@ -8,7 +8,7 @@ part joining
 import ./protocol { Answer, ChainStep, Outcome, Output, Search, ToServer, Welcome }
 import ./ring { Arc, ServerId }
 import ./room { Room, RoomId }
-import ./slots { Slots }
+import ./slots { Evicted, Slots }
 
 pub type Server {
   pub readonly id: ServerId,
@@ -156,9 +156,14 @@ fn Server.pass_on(edit self, take room: Room, edit out: Output) {
   }
 }
 
+fn Server.release(edit self, id: RoomId, edit out: Output) -> Room? {
+  if @slots.incoming.has(id) { out.events.push(:unreserved(id)) }
+  @slots.release(id)
+}
+
 // Erases a closed room here, and then along the rest of its trail.
 fn Server.forget(edit self, id: RoomId, edit out: Output) {
-  _ = @slots.release(id)
+  _ = @release(id, edit out)
   _ = @recalled.swap_remove(id)
   _ = @promised.swap_remove(id)
   if not @is_home_of(id) { out.tell(@predecessor, :forget(id)) }
@@ -177,7 +182,7 @@ fn Server.recall(edit self, id: RoomId, step: ChainStep, edit out: Output) {
 // Answers a recall. If the room is unknown, it has closed, and that news is already on its way.
 fn Server.give_up(edit self, id: RoomId, step: ChainStep, edit out: Output) {
   is_beyond = @has_passed(id)
-  if @slots.release(id) is some(room) {
+  if @release(id, edit out) is some(room) {
     out.events.push(:left(id, :recalled(step)))
     out.tell(@predecessor, :hand_back(room))
   } else if is_beyond {
@@ -201,9 +206,14 @@ fn Server.adopt_ceiling(edit self, ceiling: Size, edit out: Output) {
 
   out.events.push(:new_ceiling(ceiling))
   while @slots.load() > ceiling {
-    room = @slots.evict().room else continue
-    out.events.push(:left(room.id, :evicted))
-    @pass_on(room, edit out)
+    Evicted { id, room: hosted } = @slots.evict()
+    match take hosted {
+      none => out.events.push(:unreserved(id))
+      some(room) => {
+        out.events.push(:left(id, :evicted))
+        @pass_on(room, edit out)
+      }
+    }
   }
 
   @slots.set_ceiling(ceiling)

@@ -33,7 +33,7 @@ pub type Simulation {
   pub readonly cluster: Cluster,
   pub readonly transport: Transport<Node, Message>,
   pub readonly stats: Stats = Stats(),
-  audit: Audit = Audit(),
+  audit: Audit,
   rng: random.Rng,
   // Users know that these are open, and haven't asked to close them.
   usable_rooms: List<RoomId> = [],
@@ -50,6 +50,7 @@ pub fn Simulation.new(setup: Setup) -> Simulation {
 pub fn Simulation.of(setup: Setup, take cluster: Cluster) -> Simulation {
   Simulation {
     setup,
+    audit: Audit(cluster.servers.keys()),
     cluster,
     transport: Transport(setup.faults, random.stream(setup.seed, 0)),
     rng: random.stream(setup.seed, 1),

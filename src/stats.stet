@@ -51,7 +51,7 @@ pub fn Stats.observe(edit self, event: Event) {
     :answered(answer) => if answer.search.request.action is :post(_) { @count_post(answer) }
     :left(_, :recalled(step)) => @pulls.add(step)
     :left(_, :evicted) => @evictions += 1
-    :left(_, :closed) | :appended(_, _) | :new_ceiling(_) | :reserved(_) => {}
+    :left(_, :closed) | :appended(_, _) | :new_ceiling(_) | :reserved(_) | :unreserved(_) => {}
   }
 }
 
