@@ -62,11 +62,11 @@ fn explore(world: World, heard: Heard, edit seen: Set<Heard>) {
 type Stimulus = ask(room: Size, Action) | join(server: Size)
 
 // Every room's home is server 1.
-fn World.start(edit self, stimulus: Stimulus) {
+fn World.start(edit self, stimulus: Stimulus, low_priority: [Size]) {
   @absorb(match stimulus {
     :ask(number, action) => @cluster.submit(Request {
       gateway: 0,
-      room: RoomId { priority: 1, number, position: 1 },
+      room: RoomId { priority: if low_priority.has(number) { 2 } else { 1 }, number, position: 1 },
       action,
     })
     :join(number) => @cluster.start_server(at(number))
@@ -74,15 +74,15 @@ fn World.start(edit self, stimulus: Stimulus) {
 }
 
 // Gives each server one room, numbered from 1, and then races the stimuli.
-fn race(servers: [Size], stimuli: [Stimulus]) {
+fn race(servers: [Size], stimuli: [Stimulus], low_priority: [Size] = []) {
   ids = servers.map(at)
   var world = World { cluster: Cluster(ids, gateways: 1, slack: slack), audit: Audit(ids) }
   for number in 1..=servers.size {
-    world.start(:ask(number, :open))
+    world.start(:ask(number, :open), low_priority)
     while not world.in_flight.is_empty() { world.deliver(0) }
   }
 
-  for stimulus in stimuli { world.start(stimulus) }
+  for stimulus in stimuli { world.start(stimulus, low_priority) }
   var seen = Set<Heard>()
   explore(world, List.filled(nodes.size, []), edit seen)
 }
@@ -113,4 +113,22 @@ test "two servers join the same gap, while a message crosses it" {
 
 test "a lone server is joined while rooms open and close" {
   race([3], [:join(each(2, 4)), :ask(2, :open), :ask(3, :open), :ask(1, :close)])
+}
+
+// In the races below, the best room is neither the oldest nor the nearest.
+
+test "a better room overflows while a vacancy opens" {
+  race([1, 3, 5], [:ask(4, :open), :ask(1, :close)], low_priority: [2, 3])
+}
+
+test "the best room closes while a vacancy opens" {
+  race([1, 3, 5], [:ask(1, :close), :ask(3, :close)], low_priority: [2])
+}
+
+test "a new server and an old one have vacancies for the same rooms" {
+  race([1, 3, 5], [:ask(1, :close), :join(each(2, 4))], low_priority: [2])
+}
+
+test "a better room overflows past a server that's joining" {
+  race([1, 3], [:join(2), :ask(3, :open), :ask(4, :open)], low_priority: [2, 3])
 }
