@@ -14,7 +14,8 @@ type Scheduled<Node, Message> {
   step: Step<Message>,
 }
 
-type Step<Message> = arrive(Message) | confirm | time_out
+// The box keeps the agenda's items small, since moving them is much of a run's time.
+type Step<Message> = arrive(Box<Message>) | confirm | time_out
 
 pub type Transport<Node: Key + Plain, Message: Equal + Copy + Owned> {
   pub readonly now: Duration = 0s,
@@ -60,7 +61,7 @@ fn Transport.perform(edit self, take scheduled: Scheduled<Node, Message>) {
   match take step {
     :arrive(message) => {
       edit receiver = @links[(from, to)].receiver
-      receiver.receive(number, message)
+      receiver.receive(number, take message.value)
       while receiver.pop() is some(next) { @ready.push_back(next) }
 
       // A repeat is confirmed too, since the first confirmation may have been lost.
@@ -77,7 +78,7 @@ fn Transport.perform(edit self, take scheduled: Scheduled<Node, Message>) {
 fn Transport.transmit(edit self, from: Node, to: Node, number: Size) {
   message = copy (@links[(from, to)].sender.pending(number) else return)
   for delay in @network.carry(from, to, @now) {
-    @schedule(Scheduled { at: @now + delay, from, to, number, step: :arrive(message) })
+    @schedule(Scheduled { at: @now + delay, from, to, number, step: :arrive(Box.of(message)) })
   }
 
   timeout = @network.faults.max_delay * 2 + 1ms
