@@ -8,6 +8,8 @@
 part of server
 
 pub fn Server.newcomer(id: ServerId) -> Server {
+  claim result.slots.ceiling == 0 and result.last_ceiling() == 0
+
   Server { id, slots: Slots(0), predecessor: id, successor: id, backlog: [] }
 }
 
@@ -36,6 +38,8 @@ fn Server.splice(edit self, newcomer: ServerId, edit out: Output) {
 }
 
 fn Server.start_serving(edit self, welcome: Welcome, edit out: Output) {
+  claim @backlog is none and @slots.ceiling == old @last_ceiling()
+
   backlog = @backlog.take() else panic("a server is welcomed only once")
   @predecessor = welcome.predecessor
   @successor = welcome.successor
@@ -46,7 +50,10 @@ fn Server.start_serving(edit self, welcome: Welcome, edit out: Output) {
   // The server has no slots until it has seen its whole backlog. Otherwise they would go to the
   // rooms that came first, and not to those with the highest priority.
   var ceiling: Size = 0
-  for message in take backlog {
+  spec heard = backlog
+  for index, message in take backlog {
+    invariant @backlog is none and ceiling == last_ceiling_in(heard[..index])
+
     if message is :ceiling(latest) { ceiling = latest } else { @handle(message, edit out) }
   }
 

@@ -31,12 +31,19 @@ pub fn Server.new(
   successor: ServerId,
   ceiling: Size,
 ) -> Server {
+  claim result.backlog is none and result.slots.ceiling == ceiling
+
   Server { id, slots: Slots(ceiling), predecessor, successor }
 }
 
 pub fn Server.handle(edit self, take message: ToServer, edit out: Output) {
   // A slot is never left free while a room that overflowed past it is waiting.
   claim @backlog is not none or @has_no_unused_vacancy()
+
+  // A server goes by the last ceiling that it heard, from the moment that it's welcomed.
+  claim @last_ceiling() == if old message is :ceiling(heard) { heard } else { old @last_ceiling() }
+  claim (@backlog is none) == old (@backlog is none or message is :welcome(_))
+  claim if @backlog is not none { identical(@slots, old @slots) }
 
   if edit @backlog is some(backlog) and message is not :welcome(_) {
     backlog.push(message)
@@ -68,6 +75,16 @@ pub fn Server.handle(edit self, take message: ToServer, edit out: Output) {
 
 spec fn Server.has_no_unused_vacancy(self) -> Bool {
   @slots.hosted.size + @slots.incoming.size == @slots.ceiling or @slots.waiting.size == 0
+}
+
+// The ceiling that limits the slots, or for a new server, the one that its backlog will give it.
+spec fn Server.last_ceiling(self) -> Int {
+  if @backlog is some(backlog) { last_ceiling_in(backlog) } else { @slots.ceiling }
+}
+
+spec fn last_ceiling_in(messages: [ToServer]) -> Int {
+  latest = messages.last() else return 0
+  if latest is :ceiling(ceiling) { ceiling } else { last_ceiling_in(messages[..messages.size - 1]) }
 }
 
 // Returns true if the server has joined, and has no part in a move that's under way.

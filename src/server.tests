@@ -144,3 +144,12 @@ test "the best parked room moves to a new server at either end of its lap" {
   ring.settle()
   expect ring.layout() == [[1], [2]] and ring.answers.map(reply => reply.outcome) == [:posted(0)]
 }
+
+test "a new server starts with the last ceiling in its backlog, be it higher or lower" {
+  (first, last) = each((1, 2), (2, 1))
+  var ring = with_rooms([4], 3, [room_at(1, 1), room_at(1, 2), room_at(1, 3)])
+  ring.join(2, ceiling: first)
+  ring.send(2, :ceiling(last))
+  ring.settle()
+  expect ring.servers[at(2)].slots.ceiling == last and ring.layout()[0].size == last
+}
