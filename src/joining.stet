@@ -14,13 +14,24 @@ pub fn Server.newcomer(id: ServerId) -> Server {
 }
 
 fn Server.make_way(edit self, newcomer: ServerId, edit out: Output) {
+  claim every item: Item { balances(old @account(out, item), 0, @account(out, item)) }
+
   out.tell(@successor, :splice(newcomer))
   @successor = newcomer
 
   // A parked room's lap may now have one more server in it.
-  for _, parked in replace(edit @parked, Map()) {
+  unparked = replace(edit @parked, Map())
+  for _, parked in unparked {
+    invariant every item: Item {
+      balances(
+        old @account(out, item),
+        -copies_in(_rest.get(room_of(item))?.room, item),
+        @account(out, item),
+      )
+    }
+
     @pass_on(parked.room, edit out)
-    for search in parked.searches { @route(search, edit out) }
+    @route_all(parked.searches, edit out)
   }
 }
 
@@ -38,6 +49,7 @@ fn Server.splice(edit self, newcomer: ServerId, edit out: Output) {
 }
 
 fn Server.start_serving(edit self, welcome: Welcome, edit out: Output) {
+  claim every item: Item { balances(old @account(out, item), 0, @account(out, item)) }
   claim @backlog is none and @slots.ceiling == old @last_ceiling()
 
   backlog = @backlog.take() else panic("a server is welcomed only once")
@@ -53,6 +65,13 @@ fn Server.start_serving(edit self, welcome: Welcome, edit out: Output) {
   spec heard = backlog
   for index, message in take backlog {
     invariant @backlog is none and ceiling == last_ceiling_in(heard[..index])
+    invariant every item: Item {
+      balances(
+        old @account(out, item),
+        -copies_backlogged(heard[index..], item),
+        @account(out, item),
+      )
+    }
 
     if message is :ceiling(latest) { ceiling = latest } else { @handle(message, edit out) }
   }

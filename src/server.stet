@@ -3,11 +3,11 @@
 // A room travels only between neighbors, and so does all news of it. As links keep their order, a
 // server always knows which rooms are beyond it: those that it passed on, and that haven't come
 // back or been reported closed. These memories form a trail from each room's home to its host.
-part joining
+part custody, joining
 
-import ./protocol { Answer, ChainStep, Outcome, Output, Search, ToServer, Welcome }
+import ./protocol { Answer, ChainStep, Message, Outcome, Output, Search, ToServer, Welcome }
 import ./ring { Arc, ServerId }
-import ./room { Room, RoomId }
+import ./room { PostId, Room, RoomId }
 import ./slots { Evicted, Slots }
 
 pub type Server {
@@ -20,6 +20,7 @@ pub type Server {
   parked: Map<RoomId, Parked> = Map(),
   backlog: List<ToServer>? = none,  // Until a new server is welcomed, its messages wait here.
 }
+  claim every id, held in @parked { held.room.id == id }
 
 // A room that every server refused, as can happen while news of a higher ceiling is delayed. The
 // last server of its lap holds it, without serving it, until there's a vacancy somewhere.
@@ -37,6 +38,11 @@ pub fn Server.new(
 }
 
 pub fn Server.handle(edit self, take message: ToServer, edit out: Output) {
+  // Each room and each acknowledged message is kept or sent on, exactly once and in its place.
+  claim every item: Item {
+    balances(old @account(out, item), copies_carried(old message, item), @account(out, item))
+  }
+
   // A slot is never left free while a room that overflowed past it is waiting.
   claim @backlog is not none or @has_no_unused_vacancy()
 
@@ -54,7 +60,10 @@ pub fn Server.handle(edit self, take message: ToServer, edit out: Output) {
   match take message {
     :search(search) => @route(search, edit out)
     :overflow(room) => @place(room, edit out)
-    :forget(id) => @forget(id, edit out)
+    :forget(id) => {
+      if @slots.hosted.has(id) { panic("a room that closed elsewhere isn't hosted here") }
+      @forget(id, edit out)
+    }
     :recall(id, step) => {
       if @slots.hosted.has(id) { next_step = step + 1 }
       @give_up(id, step, edit out)
@@ -68,6 +77,10 @@ pub fn Server.handle(edit self, take message: ToServer, edit out: Output) {
   }
 
   while @slots.reserve_vacancy() is some(id) {
+    invariant every item: Item {
+      balances(old @account(out, item), copies_carried(old message, item), @account(out, item))
+    }
+
     out.events.push(:reserved(id))
     @recall(id, next_step, edit out)
   }
@@ -111,6 +124,8 @@ fn Server.has_passed(self, id: RoomId) -> Bool {
 // Follows the room's trail. A search that's off the trail goes back toward the room's home, since
 // only the home can tell that there's no such room.
 fn Server.route(edit self, search: Search, edit out: Output) {
+  claim every item: Item { balances(old @account(out, item), 0, @account(out, item)) }
+
   id = search.request.room
   onward = Search { ..search, visits: search.visits + 1 }
   if @slots.hosted.has(id) {
@@ -129,7 +144,15 @@ fn Server.route(edit self, search: Search, edit out: Output) {
   }
 }
 
+fn Server.route_all(edit self, searches: [Search], edit out: Output) {
+  claim every item: Item { balances(old @account(out, item), 0, @account(out, item)) }
+
+  for search in searches { @route(search, edit out) }
+}
+
 fn Server.serve(edit self, search: Search, edit out: Output) {
+  claim every item: Item { balances(old @account(out, item), 0, @account(out, item)) }
+
   id = search.request.room
   match search.request.action {
     :open => panic("a room is opened only once")
@@ -152,6 +175,10 @@ fn answer(search: Search, outcome: Outcome, edit out: Output) {
 }
 
 fn Server.place(edit self, take room: Room, edit out: Output) {
+  claim every item: Item {
+    balances(old @account(out, item), copies_in(old room, item), @account(out, item))
+  }
+
   id = room.id
 
   // allow(slow-guard): the check that the room isn't here already is one lookup in a sorted map.
@@ -165,9 +192,19 @@ fn Server.place(edit self, take room: Room, edit out: Output) {
 }
 
 fn Server.pass_on(edit self, take room: Room, edit out: Output) {
+  claim every item: Item {
+    balances(old @account(out, item), copies_in(old room, item), @account(out, item))
+  }
+
+  claim if @ends_lap_of(old room.id) {
+    @parked.get(old room.id)?.room == old room and out.messages == old out.messages
+  } else {
+    out.messages == old (out.messages + [:to_server(@successor, :overflow(room))])
+  }
+
   id = room.id
   if @ends_lap_of(id) {
-    @parked[id] = Parked { room }
+    if @parked.put(id, Parked { room }) is not none { panic("a room is in one place at a time") }
   } else {
     out.tell(@successor, :overflow(room))
   }
@@ -188,9 +225,11 @@ fn Server.forget(edit self, id: RoomId, edit out: Output) {
 
 // Asks for a room that's beyond this server. It's asked for only once, so it comes back only once.
 fn Server.recall(edit self, id: RoomId, step: ChainStep, edit out: Output) {
+  claim every item: Item { balances(old @account(out, item), 0, @account(out, item)) }
+
   if @parked.swap_remove(id) is some(parked) {
     @take_back(parked.room, edit out)
-    for search in parked.searches { @route(search, edit out) }
+    @route_all(parked.searches, edit out)
   } else if @recalled.add(id) {
     out.tell(@successor, :recall(id, step))
   }
@@ -198,6 +237,11 @@ fn Server.recall(edit self, id: RoomId, step: ChainStep, edit out: Output) {
 
 // Answers a recall. If the room is unknown, it has closed, and that news is already on its way.
 fn Server.give_up(edit self, id: RoomId, step: ChainStep, edit out: Output) {
+  claim every item: Item { balances(old @account(out, item), 0, @account(out, item)) }
+  claim if (old @slots.hosted).get(id) is some(room) {
+    out.messages == old out.messages + [:to_server(@predecessor, :hand_back(room))]
+  }
+
   is_beyond = @has_passed(id)
   if @release(id, edit out) is some(room) {
     out.events.push(:left(id, :recalled(step)))
@@ -210,6 +254,14 @@ fn Server.give_up(edit self, id: RoomId, step: ChainStep, edit out: Output) {
 
 // If the ceiling fell while the room was on its way, its slot may be gone, and it overflows again.
 fn Server.take_back(edit self, take room: Room, edit out: Output) {
+  claim every item: Item {
+    balances(old @account(out, item), copies_in(old room, item), @account(out, item))
+  }
+
+  claim if old @promised.has(room.id) {
+    out.messages == old (out.messages + [:to_server(@predecessor, :hand_back(room))])
+  }
+
   _ = @recalled.swap_remove(room.id)
   if @promised.swap_remove(room.id) {
     out.tell(@predecessor, :hand_back(room))
@@ -219,6 +271,7 @@ fn Server.take_back(edit self, take room: Room, edit out: Output) {
 }
 
 fn Server.adopt_ceiling(edit self, ceiling: Size, edit out: Output) {
+  claim every item: Item { balances(old @account(out, item), 0, @account(out, item)) }
   claim @slots.ceiling == ceiling
 
   out.events.push(:new_ceiling(ceiling))

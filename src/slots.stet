@@ -12,6 +12,9 @@ pub type Slots {
 }
   claim @hosted.is_valid() and @incoming.is_valid() and @waiting.is_valid()
   claim @hosted.size + @incoming.size <= @ceiling
+  claim every id: RoomId {
+    if @hosted.get(id) is some(room) { room.id == id }
+  }
 
 pub fn Slots.new(ceiling: Size) -> Slots { Slots { ceiling } }
 

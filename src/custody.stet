@@ -1,0 +1,84 @@
+// The terms of the claim that a server never drops, repeats or reorders what's in its care.
+part of server
+
+// A room, or one message at its place in a room.
+type Item = room(RoomId) | post(RoomId, index: Size, PostId)
+
+// `copies` counts an item wherever the server keeps it or has sent it. Acknowledging an open or a
+// post counts against that, since the server then owes a copy.
+spec data Account { copies: Int, closes: Int }
+
+// No copy appears from nowhere, and one goes missing only if its room's close is acknowledged.
+spec fn balances(before: Account, given: Int, after: Account) -> Bool {
+  0 <= before.copies + given - after.copies <= after.closes - before.closes
+}
+
+spec fn Server.account(self, out: Output, item: Item) -> Account {
+  Account {
+    copies: @copies_kept(item)
+      + copies_sent(out.messages, item)
+      - acknowledgments(out.messages, item),
+    closes: closes(out.messages, room_of(item)),
+  }
+}
+
+spec fn room_of(item: Item) -> RoomId {
+  match item {
+    :room(id) | :post(id, _, _) => id
+  }
+}
+
+spec fn copies_in(room: Room?, item: Item) -> Int {
+  held = room else return 0
+  is_there = match item {
+    :room(id) => held.id == id
+    :post(id, index, post) => held.id == id and held.history.get(index) == post
+  }
+
+  if is_there { 1 } else { 0 }
+}
+
+spec fn copies_carried(message: ToServer, item: Item) -> Int {
+  if message is :overflow(room) | :hand_back(room) { copies_in(room, item) } else { 0 }
+}
+
+spec fn Server.copies_kept(self, item: Item) -> Int {
+  id = room_of(item)
+  backlogged = if @backlog is some(backlog) { copies_backlogged(backlog, item) } else { 0 }
+
+  copies_in(@slots.hosted.get(id), item) + copies_in(@parked.get(id)?.room, item) + backlogged
+}
+
+spec fn copies_backlogged(backlog: [ToServer], item: Item) -> Int {
+  backlog.sum(message => copies_carried(message, item))
+}
+
+spec fn copies_sent(messages: [Message], item: Item) -> Int {
+  messages.sum(message => if message is :to_server(_, body) {
+    copies_carried(body, item)
+  } else {
+    0
+  })
+}
+
+spec fn acknowledgments(messages: [Message], item: Item) -> Int {
+  messages.count(message => message is :to_gateway(_, :answer(reply)) and acknowledges(reply, item))
+}
+
+spec fn acknowledges(reply: Answer, item: Item) -> Bool {
+  request = reply.search.request
+  match item {
+    :room(id) => request.room == id and reply.outcome is :opened
+    :post(id, index, post) =>
+      request.room == id and request.action == :post(post) and reply.outcome == :posted(index)
+  }
+}
+
+spec fn closes(messages: [Message], id: RoomId) -> Int {
+  messages.count(
+    message => message is :to_gateway(_, :answer(reply))
+      and reply.outcome is :closed
+      and reply.search.request.action is :close
+      and reply.search.request.room == id
+  )
+}
