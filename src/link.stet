@@ -2,22 +2,47 @@
 // that loses, repeats and reorders packets. The sender numbers each message and keeps it, to send
 // again, until the receiver confirms that number.
 
-pub type Sender<T> { next: Size = 0, unconfirmed: Map<Size, T> = Map() }
+pub type Sender<T: Equal> {
+  next: Size = 0,
+  unconfirmed: Map<Size, T> = Map(),
+  sent: ProofOnly<List<T>> = proof_only([]),
+}
+  // Whatever is transmitted under a number is the message that was given that number.
+  claim @sent.size == @next
+  claim every number, message in @unconfirmed { @sent.get(number) == message }
 
-pub fn Sender.new<T>() -> Sender<T> { Sender {} }
+pub fn Sender.new<T: Equal>() -> Sender<T> { Sender {} }
 
 // Returns the message's number.
 pub fn Sender.push(edit self, take message: T) -> Size {
+  claim @sent == old (@sent + [message]) and result == old @sent.size
+  claim every number: Size {
+    @unconfirmed.has(number) == (number == result or old @unconfirmed.has(number))
+  }
+
   number = @next
+  @sent = proof_only(@sent + [message])
   @unconfirmed[number] = message
   @next += 1
   number
 }
 
 // Returns the message to transmit, or none once it has been confirmed.
-pub fn Sender.pending(self, number: Size) -> read T? { @unconfirmed.get(number) }
+pub fn Sender.pending(self, number: Size) -> read T? {
+  claim (result is none) == not @unconfirmed.has(number)
+  claim if result is some(message) { @sent.get(number) == message }
 
-pub fn Sender.confirm(edit self, number: Size) { _ = @unconfirmed.swap_remove(number) }
+  @unconfirmed.get(number)
+}
+
+pub fn Sender.confirm(edit self, number: Size) {
+  claim @sent == old @sent
+  claim every other: Size {
+    @unconfirmed.has(other) == (other != number and old @unconfirmed.has(other))
+  }
+
+  _ = @unconfirmed.swap_remove(number)
+}
 
 pub type Receiver<T: Equal> { next: Size = 0, early: Map<Size, T> = Map() }
 
