@@ -78,3 +78,63 @@ pub fn Receiver.pop(edit self) -> T? {
 spec fn Receiver.holds_only(self, sent: [T]) -> Bool {
   every number, message in @early { sent.get(number) == message }
 }
+
+// Both ends together, which lets claims compare them. Each call acts on just one end.
+pub type Link<T: Equal> { sender: Sender<T> = Sender(), receiver: Receiver<T> = Receiver() }
+  claim @receiver.holds_only(@sender.sent) and @receiver.next <= @sender.next
+  // No message is lost: the sender keeps it until the receiver has it.
+  claim every number in @receiver.next..@sender.next {
+    @sender.unconfirmed.has(number) or @receiver.early.has(number)
+  }
+  // No message is held back once its turn has come.
+  claim not @receiver.early.has(@receiver.next)
+
+pub spec fn Link.sent(self) -> [T] { @sender.sent }
+pub spec fn Link.next_due(self) -> Size { @receiver.next }
+
+pub spec fn Link.delivered(self) -> [T] {
+  claim result == @sent() or @is_pending(@next_due())
+
+  @sender.sent[..@receiver.next]
+}
+
+pub spec fn Link.is_pending(self, number: Size) -> Bool { @sender.unconfirmed.has(number) }
+
+pub spec fn Link.has_received(self, number: Size) -> Bool {
+  number < @receiver.next or @receiver.early.has(number)
+}
+
+pub fn Link.new<T: Equal>() -> Link<T> { Link {} }
+
+pub fn Link.push(edit self, take message: T) -> Size { @sender.push(message) }
+
+pub fn Link.pending(self, number: Size) -> read T? { @sender.pending(number) }
+
+// Adds the messages whose turn has now come to `ready`.
+pub fn Link.receive(edit self, number: Size, take message: T, edit ready: Deque<T>) {
+  proved require @sent().get(number) == message
+  claim identical(@sender, old @sender) and @receiver.next >= old @receiver.next
+  claim ready.items() == old ready.items() + @sent()[old @receiver.next..@receiver.next]
+  claim every other: Size {
+    @has_received(other) == (other == number or old @has_received(other))
+  }
+
+  @receiver.receive(number, message)
+  while @receiver.pop() is some(next) {
+    invariant @receiver.holds_only(@sender.sent)
+      and old @receiver.next <= @receiver.next <= @sender.next
+    invariant ready.items() == old ready.items() + @sender.sent[old @receiver.next..@receiver.next]
+    invariant every other: Size {
+      (other < @receiver.next or @receiver.early.has(other))
+        == (other == number or old @has_received(other))
+    }
+
+    ready.push_back(next)
+  }
+}
+
+pub fn Link.confirm(edit self, number: Size) {
+  proved require @has_received(number)
+
+  @sender.confirm(number)
+}

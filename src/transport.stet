@@ -1,90 +1,168 @@
 // Runs a link from each node to each other over the faulty network, in simulated time.
 import random
-import ./link { Receiver, Sender }
+import ./link { Link }
 import ./network { Faults, Network, PacketCounts }
 
-type Link<Message: Equal> { sender: Sender<Message>, receiver: Receiver<Message> }
+// Message `number` of the link between `from` and `to`.
+type Label<Node> { from: Node, to: Node, number: Size }
 
-// Something that will happen to message `number` of the link between `from` and `to`.
-type Scheduled<Node, Message> {
-  at: Duration,
-  from: Node,
-  to: Node,
-  number: Size,
-  step: Step<Message>,
-}
+// Something that will happen to a message.
+type Scheduled<Node, Message: Equal> { at: Duration, label: Label<Node>, step: Step<Message> }
 
 // The box keeps the agenda's items small, since moving them is much of a run's time.
 type Step<Message> = arrive(Box<Message>) | confirm | time_out
 
+type Wires<Node: Key + Plain, Message: Equal + Copy + Owned> {
+  network: Network<Node>,
+  agenda: Heap<Scheduled<Node, Message>> = Heap(),
+}
+
 pub type Transport<Node: Key + Plain, Message: Equal + Copy + Owned> {
   pub readonly now: Duration = 0s,
-  network: Network<Node>,
+  wires: Wires<Node, Message>,
   links: Map<(Node, Node), Link<Message>> = Map(),
-  agenda: Heap<Scheduled<Node, Message>> = Heap(),
   ready: Deque<Message> = Deque(),
 }
+  // A packet holds what was sent under its number, and only what has arrived is confirmed.
+  claim every item in @wires.agenda.items() {
+    @links.get((item.label.from, item.label.to)) is some(link) and item.is_true_of(link)
+  }
+  // Each message that's unconfirmed is due to be sent again.
+  claim every label: Label<Node> {
+    if @links.get((label.from, label.to)) is some(link) and link.is_pending(label.number) {
+      @wires.timers(label) > 0
+    }
+  }
 
 pub fn Transport.new<Node: Key + Plain, Message: Equal + Copy + Owned>(
   faults: Faults,
   rng: random.Rng,
 ) -> Transport<Node, Message> {
-  Transport { network: Network(faults, rng) }
+  Transport { wires: Wires { network: Network(faults, rng) } }
 }
 
-pub fn Transport.packet_counts(self) -> PacketCounts { @network.counts }
+pub fn Transport.packet_counts(self) -> PacketCounts { @wires.network.counts }
 
 pub fn Transport.send(edit self, from: Node, to: Node, take message: Message) {
-  number = @links.get_or_insert((from, to), Link { sender: Sender(), receiver: Receiver() }).sender
-    .push(message)
-  @transmit(from, to, number)
+  claim @sent((from, to)) == old (@sent((from, to)) + [message])
+  claim every ends: (Node, Node) { ends == (from, to) or @sent(ends) == old @sent(ends) }
+
+  edit link = @links.get_or_insert((from, to), Link())
+  number = link.push(message)
+  @wires.transmit(@now, Label { from, to, number }, link)
 }
 
 // Lets time pass until a message is delivered, and returns it. Returns none at the deadline, or if
 // there's no deadline, once every message has been delivered and confirmed.
 pub fn Transport.next_delivery(edit self, deadline: Duration?) -> Message? {
+  claim every ends: (Node, Node) { @sent(ends) == old @sent(ends) }
+  claim if deadline is none and result is none {
+    @ready.is_empty() and every _, link in @links { link.delivered() == link.sent() }
+  }
+
   while @ready.is_empty() {
-    if deadline is some(end) and not (@agenda.peek() is some(next) and next.at <= end) {
+    if deadline is some(end) and not (@wires.agenda.peek() is some(next) and next.at <= end) {
       @now = end
       return none
     }
 
-    @perform(try @agenda.pop((a, b) => a.at < b.at))
+    if @wires.agenda.is_empty() {
+      prove every ends, link in @links { link.delivered() == link.sent() } by {
+        prove @wires.timers(Label { from: ends.0, to: ends.1, number: link.next_due() }) == 0
+        prove @links.get((ends.0, ends.1)) is some(same) and identical(same, link)
+        prove not link.is_pending(link.next_due())
+      }
+
+      return none
+    }
+
+    @perform_next()
   }
 
   @ready.pop_front()
 }
 
-fn Transport.perform(edit self, take scheduled: Scheduled<Node, Message>) {
-  Scheduled { at, from, to, number, step } = take scheduled
+fn Transport.perform_next(edit self) {
+  claim every ends: (Node, Node) { @sent(ends) == old @sent(ends) }
+
+  scheduled = @wires.agenda.pop((a, b) => a.at < b.at) else panic("something is scheduled")
+  Scheduled { at, label, step } = take scheduled
   @now = at
+  edit link = @links[(label.from, label.to)]
   match take step {
     :arrive(message) => {
-      edit receiver = @links[(from, to)].receiver
-      receiver.receive(number, take message.value)
-      while receiver.pop() is some(next) { @ready.push_back(next) }
+      link.receive(label.number, take message.value, edit @ready)
 
       // A repeat is confirmed too, since the first confirmation may have been lost.
-      for delay in @network.carry(to, from, @now) {
-        @schedule(Scheduled { at: @now + delay, from, to, number, step: :confirm })
-      }
+      @wires.confirm(at, label)
     }
-    :confirm => @links[(from, to)].sender.confirm(number)
-    :time_out => @transmit(from, to, number)
+    :confirm => link.confirm(label.number)
+    :time_out => @wires.transmit(at, label, link)
   }
 }
 
 // Sends a message unless it has been confirmed, and tries again after the longest round trip.
-fn Transport.transmit(edit self, from: Node, to: Node, number: Size) {
-  message = copy (@links[(from, to)].sender.pending(number) else return)
-  for delay in @network.carry(from, to, @now) {
-    @schedule(Scheduled { at: @now + delay, from, to, number, step: :arrive(Box.of(message)) })
+fn Wires.transmit(edit self, now: Duration, label: Label<Node>, link: Link<Message>) {
+  claim every item in @agenda.items() {
+    (old self).holds(item) or (item.label == label and item.is_true_of(link))
+  }
+
+  claim every other: Label<Node> { @timers(other) >= old @timers(other) }
+  claim if link.is_pending(label.number) { @timers(label) > 0 }
+
+  message = link.pending(label.number) else return
+  for delay in @network.carry(label.from, label.to, now) {
+    invariant every item in @agenda.items() {
+      (old self).holds(item) or (item.label == label and item.is_true_of(link))
+    }
+
+    invariant every other: Label<Node> { @timers(other) >= old @timers(other) }
+
+    @schedule(Scheduled { at: now + delay, label, step: :arrive(Box.of(message)) })
   }
 
   timeout = @network.faults.max_delay * 2 + 1ms
-  @schedule(Scheduled { at: @now + timeout, from, to, number, step: :time_out })
+  @schedule(Scheduled { at: now + timeout, label, step: :time_out })
 }
 
-fn Transport.schedule(edit self, take scheduled: Scheduled<Node, Message>) {
+fn Wires.confirm(edit self, now: Duration, label: Label<Node>) {
+  claim every item in @agenda.items() {
+    (old self).holds(item) or (item.label == label and item.step is :confirm)
+  }
+
+  claim every other: Label<Node> { @timers(other) >= old @timers(other) }
+
+  for delay in @network.carry(label.to, label.from, now) {
+    invariant every item in @agenda.items() {
+      (old self).holds(item) or (item.label == label and item.step is :confirm)
+    }
+
+    invariant every other: Label<Node> { @timers(other) >= old @timers(other) }
+
+    @schedule(Scheduled { at: now + delay, label, step: :confirm })
+  }
+}
+
+fn Wires.schedule(edit self, take scheduled: Scheduled<Node, Message>) {
   @agenda.push(scheduled, (a, b) => a.at < b.at)
+}
+
+spec fn Transport.sent(self, ends: (Node, Node)) -> [Message] {
+  if @links.get(ends) is some(link) { link.sent() } else { [] }
+}
+
+spec fn Scheduled.is_true_of(self, link: Link<Message>) -> Bool {
+  match @step {
+    :arrive(message) => link.sent().get(@label.number) == message.value
+    :confirm => link.has_received(@label.number)
+    :time_out => true
+  }
+}
+
+spec fn Wires.holds(self, item: Scheduled<Node, Message>) -> Bool {
+  any held in @agenda.items() { identical(held, item) }
+}
+
+spec fn Wires.timers(self, label: Label<Node>) -> Int {
+  @agenda.items().count(item => item.label == label and item.step is :time_out)
 }
