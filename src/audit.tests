@@ -1,5 +1,5 @@
 // The other tests rely on the audit, so these show it some nodes that misbehave.
-import ./bench { Bench, at }
+import ./bench { Bench, at, search_for }
 import ./protocol { Action, Outcome, Search, ToServer }
 import ./room { Room }
 
@@ -283,4 +283,11 @@ test "the audit notices a slot that's kept twice, or given up and never kept" {
     1,
     each([Event.new_ceiling(2), :reserved(annex)], [:new_ceiling(0), :unreserved(attic)]),
   ) fails Violation.server(_, :stale_room)
+}
+
+test "at rest, the audit notices a server that still remembers a closed room" {
+  var (audit, bench) = with_annex_displaced()
+  audit.sees(2, [:left(annex, :closed)])
+  bench.handle_muted(2, search_for(annex, :close))
+  expect audit.check_at_rest(bench.servers, 0) fails Violation.server(_, :stale_room)
 }

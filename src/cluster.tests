@@ -34,3 +34,10 @@ test "a gateway learns of a new server" {
   cluster.settle(cluster.start_server(at(2)))
   expect cluster.submit(request(1, 2, :close)).messages[0].recipient() == :server(at(2))
 }
+
+test "an answer goes to the gateway that asked" {
+  gateway: Size = each(0, 1)
+  var cluster = Cluster([at(1)], gateways: 2, slack: 0)
+  search = cluster.submit(Request { ..request(1, 1, :close), gateway }).messages[0]
+  expect cluster.deliver(search).messages.map(reply => reply.recipient()) == [:gateway(gateway)]
+}

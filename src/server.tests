@@ -153,3 +153,20 @@ test "a new server starts with the last ceiling in its backlog, be it higher or 
   ring.settle()
   expect ring.servers[at(2)].slots.ceiling == last and ring.layout()[0].size == last
 }
+
+test "a room that two servers recall goes to the nearer, and the other starts a chain of its own" {
+  var ring =
+    with_rooms([1, 2, 3, 4], 1, [room_at(1, 1), room_at(2, 2), room_at(1, 3), room_at(2, 4)])
+  for server in [2, 1] { ring.send(server, :ceiling(2)) }
+  ring.send(3, :ceiling(0))
+  ring.settle()
+  expect ring.layout() == [[1, 3], [2, 4], [], []] and pulls(ring) == [(4, 1)]
+}
+
+test "a new server knows of a room that's on its way back to its successor" {
+  var ring = with_rooms([1, 3, 5], 1, [room_at(1, 1), room_at(3, 2), room_at(1, 3)])
+  ring.join(2, ceiling: 1)
+  ring.send(3, :ceiling(2))
+  ring.settle()
+  expect ring.layout() == [[1], [3], [2], []]
+}
