@@ -67,10 +67,9 @@ pub fn Transport.next_delivery(edit self, deadline: Duration?) -> Message? {
     }
 
     if @wires.agenda.is_empty() {
+      // A link's first undelivered message would be unconfirmed, and so would have a timer.
       prove every ends, link in @links { link.delivered() == link.sent() } by {
         prove @wires.timers(Label { from: ends.0, to: ends.1, number: link.next_due() }) == 0
-        prove @links.get((ends.0, ends.1)) is some(same) and identical(same, link)
-        prove not link.is_pending(link.next_due())
       }
 
       return none
@@ -112,10 +111,6 @@ fn Wires.transmit(edit self, now: Duration, label: Label<Node>, link: Link<Messa
 
   message = link.pending(label.number) else return
   for delay in @network.carry(label.from, label.to, now) {
-    invariant every item in @agenda.items() {
-      (old self).holds(item) or (item.label == label and item.is_true_of(link))
-    }
-
     invariant every other: Label<Node> { @timers(other) >= old @timers(other) }
 
     @schedule(Scheduled { at: now + delay, label, step: :arrive(Box.of(message)) })
@@ -136,8 +131,6 @@ fn Wires.confirm(edit self, now: Duration, label: Label<Node>) {
     invariant every item in @agenda.items() {
       (old self).holds(item) or (item.label == label and item.step is :confirm)
     }
-
-    invariant every other: Label<Node> { @timers(other) >= old @timers(other) }
 
     @schedule(Scheduled { at: now + delay, label, step: :confirm })
   }
