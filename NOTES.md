@@ -24,7 +24,8 @@ SPEC.md leaves these open. Each is followed by what the program does today.
 ## Other rules
 - A server's current ceiling is the last that it has heard from the registry. It has no slots until
   it hears one, and no announced ceiling is below 1. Older servers get the odd slots.
-- A room that has been recalled to a server nearer its home doesn't compete for other vacancies.
+- A room that has been recalled to a server nearer its home doesn't compete for vacancies beyond that
+  server until it has been back there, even if a falling ceiling takes its slot meanwhile.
 - A slot that's kept for a room isn't taken away for a better room that overflows later.
 - A room that every server refuses is parked at the end of its lap until there's a vacancy. It has
   no slot meanwhile, and requests for it wait.

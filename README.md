@@ -41,45 +41,65 @@ join. The report begins like this, where `natural` is the load with no ceiling:
 
 It exits with 1 if its audit finds a broken rule, and with 2 for a wrong option. Sizes are limited
 only by memory, and it exits with 102 if that runs out. A million rooms on 8 servers take about 25
-seconds and 700 MB.
+seconds and 730 MB.
 
 ## The code
 
 | In src/ | |
 |-|-|
 | server, joining, slots | A server's rules. Start here. |
+| custody | The terms of the proof that a server loses no room or message |
 | registry, ceiling | The node that counts rooms and servers, and announces the ceilings |
 | gateway | The nodes that users talk to |
 | protocol, room, ring | What the nodes say to each other, and the circle |
 | link, transport, network | Ordered, reliable links, and the faulty network under them |
-| cluster, simulation, workload, audit | The simulation, and its check of the rules |
+| cluster, simulation, workload, audit, slot_audit | The simulation, and its check of the rules |
 | main, stats, report, narration | The command |
 
 ## What's proved, and what isn't
 
-NOTES.md lists the rules. The proofs are each about one node, in calls that don't panic.
+NOTES.md lists the rules. The proofs cover calls that end and don't panic. They're about one server,
+the links or the command, and no proof puts those together. So the rules for the whole cluster are
+audited as it runs.
 
 **Proved**
-- The rooms that a server hosts, plus those that it keeps a slot for, never exceed its ceiling. It
-  accepts a room exactly when it kept a slot for it, or has a free one that no room is waiting for.
+- The rooms that a server hosts, plus those that it keeps a slot for, never exceed the last ceiling
+  that it heard. A new server has no slots until it's welcomed, and then goes by the last ceiling in
+  its backlog. Its slots take a room exactly when one was kept for it, or one is free that no room is
+  waiting for.
 - A vacancy goes to the highest-priority room on the server's waiting list. After each message, a
   server that has joined has no free slot while that list has a room. That the list holds just the
   rooms that overflowed past the server is only audited and tested.
-- Taking a room into a slot, or out of one, leaves its messages as they were, and a new message goes
-  at the end. Carrying the room from one server to another is only audited and tested.
-- The receiving end of a link hands messages on once each and in order, if the packets hold what was
-  sent under their numbers. Numbering and resending are only tested.
+- Whatever message a server handles, each room that it had, was sent or opened ends up exactly once
+  in a slot, parked, in its backlog or in a message to a server. Every chat message that the room
+  held, or that the server acknowledged, is there at its own index, and there are no others. Only a
+  room whose close the server acknowledges can go missing. That the room then reaches a host, and
+  that each request is answered, are only audited and tested.
+- Whatever the network loses, repeats or delays, each link queues its messages for delivery once each
+  and in the order sent, and the transport is quiet only when every link has queued them all. Handing
+  them from that queue to the nodes is only tested.
 - The ceilings' formula leaves a slot for every room, and gives no server more than the average
   number of slots rounded up, or 1. The registry's counting and announcing are only tested.
+- A run that passes has been audited at rest twice, and anything that the audit rejects ends the
+  command with 1. That the audit sees every step, and rejects the right things, is only tested.
+
+**Checked by each server**, which panics if it would host or park a second copy of a room, or is told
+to forget one that it hosts. The proof that it loses no room relies on that.
 
 **Audited in every run**
 - At each step: a room has at most one host, it arrives with the messages that it left with, and each
   acknowledgment names its message's true place. No open room is reported missing.
-- Once things are quiet: every request was answered once, every open room has a host and all its
-  messages, no server has more than its share, and each server remembers just the rooms that are
-  beyond it, and is full if there are any.
+- At each step: no server is beyond its ceiling, and none refuses a room unless it's full, or evicts
+  one unless it's too full. No vacancy is left unused, or goes to a room while a better one has
+  overflowed past it. The audit tells which rooms those are from where it saw them, and not from the
+  server's list. A room that has closed, or been recalled nearer its home, may be either chosen or
+  skipped, since the server may not have heard yet.
+- Once things are quiet: every request was answered once, no move or join is unfinished, every open
+  room has a host and all its messages, no server has more than its share, and each server remembers
+  just the rooms that are beyond it, and is full if there are any.
 
 **Only tested**
 - Placement matches a plain model of the spec, when changes come one at a time.
 - The audit passes for every delivery order of some small races, and for generated workloads on
   generated faults. Those runs also come to rest, which isn't proved.
+- The audit rejects an example of each kind of broken rule.
