@@ -91,6 +91,17 @@ test "a trace shows a chain of moves as it happens" with scenarios {
   })
 }
 
+// Room 2 visits server 2 and then server 1, which parks it until its ceiling arrives.
+test "a new room that's parked and then accepted there has visited that server once"
+    with scenarios {
+  with_tool(() => {
+    output = output_of(
+      "--servers 2 --rooms 2 --opens 0 --closes 0 --joins 0 --messages 0 --slack 0 --seed 17"
+    )
+    expect has_line(output, "mean 1.50 -") and has_line(output, "longest 2 0")
+  })
+}
+
 // The audit allows no slack, but this registry deals out plenty. Server 1 is every room's home.
 fn run_with_lax_registry(rooms: Size, opens: Size) -> u8 {
   options = Options { servers: 2, rooms, opens, closes: 0, slack: 0, trace: false }
