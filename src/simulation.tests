@@ -1,3 +1,7 @@
+import ./protocol { ToServer }
+import ./room { PostId }
+import ./stats { Histogram }
+
 // The odds of loss are moderate so that runs are quick. A test below has the worst that are
 // allowed.
 type Odds = Int where 0 <= it <= 60
@@ -76,4 +80,77 @@ test "a run fails on its way if a request was delivered twice" {
   request = simulation.transport.next_delivery(none) else panic("a post is on its way")
   for _ in 0..2 { simulation.deliver(request) }
   expect simulation.run_for(1s) fails audit.Violation.room(_, :extra_answer)
+}
+
+// Counts searches and moves from the deliveries and the servers' rooms, and reads no events.
+data Onlooker {
+  post_visits: Map<PostId, Int> = Map(),
+  room_visits: Map<RoomId, Int> = Map(),
+  ever_hosted: Set<RoomId> = Set(),
+  departures: Int = 0,
+}
+
+// Watches this many deliveries, or as many as there are.
+fn Onlooker.watch(edit self, edit simulation: Simulation, deliveries: Int) {
+  for _ in 0..deliveries {
+    message = simulation.transport.next_delivery(none) else return
+    :to_server(server, body) = message else {
+      simulation.deliver(message)
+      continue
+    }
+
+    @see_visit(body)
+    before = simulation.cluster.servers[server].slots.hosted.keys()
+    simulation.deliver(message)
+    after = simulation.cluster.servers[server].slots.hosted.keys()
+    @departures += before.count(id => not after.has(id))
+    @ever_hosted.extend(after)
+  }
+}
+
+fn Onlooker.see_visit(edit self, body: ToServer) {
+  if body is :search(search) {
+    if search.request.action is :post(post) { @post_visits.increment(post) }
+    if search.request.action is :open { @room_visits.increment(search.request.room) }
+  }
+
+  if body is :overflow(room) | :hand_back(room) and not @ever_hosted.has(room.id) {
+    @room_visits.increment(room.id)
+  }
+}
+
+fn lengths_in(histogram: Histogram) -> List<Int> {
+  var lengths = List<Int>()
+  for index, count in histogram.counts { lengths.grow_by(count, index + 1) }
+  lengths
+}
+
+type FewDeliveries = Int where 0 <= it <= 8
+
+test "the searches and moves that are reported are the ones that an onlooker counts" (
+  seed: u64,
+  servers: FewServers,
+  steps: [(Step, FewDeliveries); 60],
+) {
+  faults = Faults { loss: 20, duplicates: 20, partitions: 20, max_delay: 30ms }
+  var simulation = Simulation(Setup { seed, servers, slack: 0, faults })
+  var onlooker = Onlooker {}, closes = 0
+  for (drawn, deliveries) in steps {
+    // A step that had to wait for a room would deliver messages behind the onlooker's back.
+    step = if drawn is :post | :close and simulation.usable_rooms.is_empty() {
+      :open
+    } else {
+      drawn
+    }
+
+    if step is :close { closes += 1 }
+    simulation.start(step)
+    onlooker.watch(edit simulation, deliveries)
+  }
+
+  onlooker.watch(edit simulation, Int.max_value())
+  counted = simulation.stats
+  expect lengths_in(counted.placements) == onlooker.room_visits.values().sorted()
+  expect lengths_in(counted.lookups) == onlooker.post_visits.values().sorted()
+  expect counted.evictions + counted.pulls.total() == onlooker.departures - closes
 }
