@@ -3,6 +3,7 @@ import ./protocol { Action, Answer, Event, Message, Output, Request, Search, ToS
 import ./ring { Ring, ServerId }
 import ./room { RoomId }
 import ./server { Server }
+import ./stats { Stats }
 
 // Server n is at position n, which makes it the home of the rooms at that position.
 pub fn at(number: Size) -> ServerId { ServerId { position: u64(number), number } }
@@ -12,6 +13,7 @@ pub data Bench {
   in_flight: Deque<Message> = Deque(),
   events: List<Event> = [],
   answers: List<Answer> = [],
+  stats: Stats = Stats(),
 }
 
 pub fn Bench.new(numbers: [Size], ceiling: Size) -> Bench {
@@ -28,11 +30,17 @@ pub fn Bench.send(edit self, server: Size, take message: ToServer) {
 
 pub fn Bench.settle(edit self) {
   while @in_flight.pop_front() is some(message) {
-    if message is :to_gateway(_, :answer(answer)) { @answers.push(answer) }
+    @stats.observe_delivery(message)
+    if message is :to_gateway(_, :answer(answer)) {
+      @answers.push(answer)
+      @stats.observe(:answered(answer))
+    }
+
     if message is :to_server(id, body) {
       var out = Output { node: :server(id) }
       @servers[id].handle(body, edit out)
       for next in out.messages { @in_flight.push_back(next) }
+      for event in out.events { @stats.observe(event) }
       @events.extend(out.events)
     }
   }

@@ -118,7 +118,10 @@ fn Simulation.submit(edit self, id: RoomId, action: Action) {
   @absorb(@cluster.submit(Request { gateway: @rng.below(gateways), room: id, action }))
 }
 
-fn Simulation.deliver(edit self, take message: Message) { @absorb(@cluster.deliver(message)) }
+fn Simulation.deliver(edit self, take message: Message) {
+  @stats.observe_delivery(message)
+  @absorb(@cluster.deliver(message))
+}
 
 fn Simulation.absorb(edit self, take out: Output) {
   claim if succeeds { Audit.observe returned _ }

@@ -1,5 +1,5 @@
 // Counts searches and moves, for the report.
-import ./protocol { Answer, Event }
+import ./protocol { Answer, Event, Message }
 import ./room { RoomId }
 
 // How often each length occurred. `counts[0]` is for length 1, and the last count isn't zero.
@@ -28,7 +28,7 @@ pub fn Histogram.mean(self) -> F64? {
   F64(sum) / F64(@total())
 }
 
-// A search's length is the number of servers that it visits. A move is counted as a room leaves.
+// A search's length is the number of its visits to servers. A move is counted as a room leaves.
 pub type Stats {
   pub readonly placements: Histogram = Histogram {},
   pub readonly lookups: Histogram = Histogram {},
@@ -36,22 +36,30 @@ pub type Stats {
   pub readonly evictions: Size = 0,
   pub readonly acknowledged_posts: Size = 0,
   pub readonly refused_posts: Size = 0,
-  unplaced: Map<RoomId, Size> = Map(),  // new rooms, and how many servers have passed each
+  unplaced: Map<RoomId, Size> = Map(),  // new rooms, and their visits so far
 }
 
 pub fn Stats.new() -> Stats { Stats {} }
 
+// A new room travels first as a request, and then as a room, which may be handed back if it's
+// parked.
+pub fn Stats.observe_delivery(edit self, message: Message) {
+  :to_server(_, body) = message else return
+  if body is :search(search) and search.request.action is :open {
+    @unplaced.get_or_insert(search.request.room, 0) += 1
+  } else if body is :overflow(room) | :hand_back(room) {
+    if edit @unplaced.get(room.id) is some(visits) { visits += 1 }
+  }
+}
+
 pub fn Stats.observe(edit self, event: Event) {
   match event {
-    :submitted(request) => if request.action is :open { @unplaced[request.room] = 0 }
-    :passed(id) => if edit @unplaced.get(id) is some(passes) { passes += 1 }
-    :accepted(room) => if @unplaced.swap_remove(room.id) is some(passes) {
-      @placements.add(passes + 1)
-    }
+    :accepted(room) => if @unplaced.swap_remove(room.id) is some(visits) { @placements.add(visits) }
     :answered(answer) => if answer.search.request.action is :post(_) { @count_post(answer) }
     :left(_, :recalled(step)) => @pulls.add(step)
     :left(_, :evicted) => @evictions += 1
-    :left(_, :closed) | :appended(_, _) | :new_ceiling(_) | :reserved(_) | :unreserved(_) => {}
+    :submitted(_) | :left(_, :closed) | :appended(_, _) => {}
+    :new_ceiling(_) | :passed(_) | :reserved(_) | :unreserved(_) => {}
   }
 }
 
