@@ -5,8 +5,8 @@ export LC_ALL=C
 TIMEFORMAT=%U
 status=0
 
-# Large clusters take up to three times as long for each packet, since they miss the cache more.
-max_ratio=10
+# Large clusters take up to five times as long for each packet, since they miss the cache more.
+max_ratio=15
 
 nanoseconds_per_packet() {
   { time "$PROGRAM" "$@" > out; } 2> seconds || { cat seconds >&2; return 1; }
@@ -23,7 +23,24 @@ check_speed() {
   fi
 }
 
-check_speed --servers 100000 --rooms 30000
-check_speed --joins 50000 --opens 100000 --closes 100000
-check_speed --servers 1 --joins 3000 --pace 0s --messages 0
+# Work that grows with one size times another shows up when both are large.
+servers='--servers 100000'
+joins='--joins 50000'
+rooms='--rooms 30000'
+turnover='--opens 100000 --closes 100000'
+messages='--messages 100000'
+
+for other in "$joins" "$rooms" "$turnover" "$messages"; do check_speed $servers $other; done
+for other in "$turnover" "$messages"; do check_speed $joins $other; done
+for other in "$turnover" "$messages"; do check_speed $rooms $other; done
+check_speed $turnover $messages
+
+# On a few servers, these two would move every room many times, which takes minutes of packets.
+check_speed $servers $joins $rooms
+
+# The same goes for steps that are all under way at once.
+for burst in '--joins 3000 --messages 0' '--rooms 3000' '--opens 3000 --closes 3000' '--messages 30000'; do
+  for start in 1 5000; do check_speed --servers $start --pace 0s $burst; done
+done
+
 exit $status
