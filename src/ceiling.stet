@@ -45,6 +45,42 @@ proof fn dealt_to_first_seats(slots: Size, servers: Size, seats: Size) {
   if seats > 0 { dealt_to_first_seats(slots, servers, seats - 1) }
 }
 
+// The ceilings at one time. A seat that has no server yet has a ceiling of 0.
+pub data Deal { slots: Size, servers: Size }
+
+pub fn Deal.ceiling(self, seat: Int) -> Size {
+  if 0 <= seat < @servers { share(@slots, @servers, seat) } else { 0 }
+}
+
+// Lists the seats whose ceilings differ from an earlier deal's, without visiting the others.
+pub fn Deal.changes_since(self, before: Deal) -> List<Size> {
+  claim every seat: Size {
+    result.has(seat) == (seat < @servers and @ceiling(seat) != before.ceiling(seat))
+  }
+
+  var seats = List<Size>(), first: Size = 0
+  while first < @servers {
+    end = min(@end_of_run(first), before.end_of_run(first))
+    if @ceiling(first) != before.ceiling(first) {
+      for seat in first..end { seats.push(seat) }
+    }
+
+    first = end
+  }
+
+  seats
+}
+
+// Seats have equal ceilings in three runs: those with an odd slot, the other servers, and the rest.
+fn Deal.end_of_run(self, first: Size) -> Int {
+  claim result > first
+  claim every seat in first..result { @ceiling(seat) == @ceiling(first) }
+
+  if first >= @servers { return Int.max_value() }
+  odd_slots = @slots % @servers
+  if first < odd_slots { odd_slots } else { @servers }
+}
+
 expect total_slots(0, 25) == 0 and total_slots(8, 25) == 10 and total_slots(9, 25) == 12
 expect [0, 1, 2, 3].map(seat => share(10, 4, seat)) == [3, 3, 2, 2]
 expect [0, 1, 2, 3].map(seat => share(2, 4, seat)) == [1, 1, 1, 1]

@@ -1,5 +1,5 @@
 import ./bench { at }
-import ./protocol { Action }
+import ./protocol { Action, ToRegistry }
 import ./room { RoomId }
 
 fn request(number: Size, position: u64, action: Action) -> Request {
@@ -27,6 +27,44 @@ test "the ceilings follow the number of rooms and of servers" {
   // A room that's closed twice is counted once.
   for _ in 0..2 { cluster.settle(cluster.submit(request(1, 1, :close))) }
   expect cluster.ceilings() == [3, 3, 2]
+}
+
+type FewRooms = Int where 0 <= it <= 12
+
+test "the registry tells just the servers whose ceilings change, in the order of their seats" (
+  slack: u8,
+  steps: [(Bool, FewRooms); 12],
+) {
+  var registry = Registry([at(1), at(2)], gateways: 0, slack: slack)
+  var told: List<Int> = [0, 0], rooms = 0
+  for (is_join, target) in steps {
+    var messages = List<ToRegistry>()
+    if is_join { messages.push(:join(at(told.size + 1))) }
+    messages.grow_by(max(0, target - rooms), :open(request(1, 1, :open)))
+    messages.grow_by(max(0, rooms - target), :closed)
+    for message in messages {
+      match message {
+        :open(_) => rooms += 1
+        :closed => rooms -= 1
+        :join(_) => told.push(0)
+      }
+
+      // Deals the slots one at a time.
+      var hands = List.filled(told.size, 0), expected = List<Message>()
+      for slot in 0..(rooms * (100 + Int(slack))).ceil_div(100) { hands[slot % told.size] += 1 }
+      for seat, hand in hands {
+        if told[seat] != max(1, hand) {
+          expected.push(:to_server(at(seat + 1), :ceiling(max(1, hand))))
+        }
+
+        told[seat] = max(1, hand)
+      }
+
+      var out = Output { node: :registry }
+      registry.handle(message, edit out)
+      expect out.messages.filter(sent => sent is :to_server(_, :ceiling(_))) == expected
+    }
+  }
 }
 
 test "a gateway learns of a new server" {

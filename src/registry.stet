@@ -1,22 +1,20 @@
 // The node that counts the open rooms, admits new servers and announces the ceilings. It doesn't
 // know where any room is, and chat messages don't pass through it.
-import ./ceiling { Slack }
+import ./ceiling { Deal, Slack }
 import ./protocol { Output, Search, ToRegistry }
 import ./ring { Ring, ServerId }
 
 pub type Registry {
   ring: Ring,
-  seats: List<Seat>,  // in the order that the servers joined
+  seats: List<ServerId>,  // in the order that the servers joined
   gateways: Size,
   slack: Slack,
   open_rooms: Size = 0,
+  announced: Deal = Deal { slots: 0, servers: 0 },
 }
 
-// A server, and the ceiling that it was last told.
-type Seat { server: ServerId, ceiling: Size = 0 }
-
 pub fn Registry.new(servers: [ServerId], gateways: Size, slack: Slack) -> Registry {
-  Registry { ring: Ring(servers), seats: servers.map(server => Seat { server }), gateways, slack }
+  Registry { ring: Ring(servers), seats: copy servers, gateways, slack }
 }
 
 pub fn Registry.handle(edit self, message: ToRegistry, edit out: Output) {
@@ -33,7 +31,7 @@ pub fn Registry.handle(edit self, message: ToRegistry, edit out: Output) {
     }
     :join(server) => {
       @ring.add(server)
-      @seats.push(Seat { server })
+      @seats.push(server)
       out.tell(@ring.predecessor(server), :make_way(server))
       @announce_ceilings(edit out)
       for gateway in 0..@gateways { out.messages.push(:to_gateway(gateway, :joined(server))) }
@@ -42,13 +40,18 @@ pub fn Registry.handle(edit self, message: ToRegistry, edit out: Output) {
 }
 
 fn Registry.announce_ceilings(edit self, edit out: Output) {
-  slots = ceiling.total_slots(@open_rooms, @slack)
-  servers = @seats.size
-  for index, edit seat in @seats {
-    share = ceiling.share(slots, servers, index)
-    if share != seat.ceiling {
-      seat.ceiling = share
-      out.tell(seat.server, :ceiling(share))
-    }
+  claim @announced == Deal { slots: ceiling.total_slots(@open_rooms, @slack), servers: @seats.size }
+
+  // Each server whose ceiling has changed is told its new one.
+  claim every seat, server in @seats {
+    @announced.ceiling(seat) == (old @announced).ceiling(seat)
+      or out.messages.has(:to_server(server, :ceiling(@announced.ceiling(seat))))
   }
+
+  deal = Deal { slots: ceiling.total_slots(@open_rooms, @slack), servers: @seats.size }
+  for seat in deal.changes_since(@announced) {
+    out.tell(@seats[seat], :ceiling(deal.ceiling(seat)))
+  }
+
+  @announced = deal
 }
