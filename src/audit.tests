@@ -1,7 +1,9 @@
 // The other tests rely on the audit, so these show it some nodes that misbehave.
 import ./bench { Bench, at, search_for }
+import ./network { Faults }
 import ./protocol { Action, Outcome, Search, ToServer }
 import ./room { Room }
+import ./simulation { Setup, Simulation, Step }
 
 const lobby = RoomId { priority: 1, number: 1, position: 1 }
 const annex = RoomId { priority: 1, number: 2, position: 1 }
@@ -290,4 +292,29 @@ test "at rest, the audit notices a server that still remembers a closed room" {
   audit.sees(2, [:left(annex, :closed)])
   bench.handle_muted(2, search_for(annex, :close))
   expect audit.check_at_rest(bench.servers, 0) fails Violation.server(_, :stale_room)
+}
+
+// The audit updates only the ledgers that a step can affect. This works them all out afresh.
+fn Audit.expect_ledgers_up_to_date(self) {
+  for server, ledger in @ledgers {
+    rivals = @rooms.keys().filter(id => {
+      @rooms[id].competes_at(distance(id, server)) and not ledger.kept.has(id)
+    })
+
+    expect ledger.rivals.keys() == rivals.sorted()
+  }
+}
+
+test "each ledger lists just the rooms that compete there" (seed: u64, steps: [Step; 24]) {
+  faults = Faults { loss: 20, duplicates: 0, partitions: 20, max_delay: 10ms }
+  var world = Simulation(Setup { seed, servers: 2, slack: 0, faults })
+  for step in steps {
+    // The extra room keeps the servers full, and means that there's always one to close.
+    world.start(:open)
+    world.start(step)
+    for _ in 0..4 {
+      world.run_for(5ms)
+      world.audit.expect_ledgers_up_to_date()
+    }
+  }
 }

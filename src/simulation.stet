@@ -33,7 +33,7 @@ pub type Simulation {
   pub readonly cluster: Cluster,
   pub readonly transport: Transport<Node, Message>,
   pub readonly stats: Stats = Stats(),
-  audit: Audit,
+  pub readonly audit: Audit,
   rng: random.Rng,
   // Users know that these are open, and haven't asked to close them.
   usable_rooms: List<RoomId> = [],

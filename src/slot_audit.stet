@@ -108,8 +108,11 @@ fn Audit.check_reservation(edit self, id: RoomId, server: ServerId) {
   @check_vacancy(id, server)
   @ledgers[server].kept.add(id)
   edit journey = @rooms[id].journey
+
+  // Beyond a server that had recalled it already, the room has stopped competing.
+  competed_to = journey.recalled_to else journey.last_seen
   journey.recalled_to = min(journey.recalled_to else here, here)
-  @update_rivals(id, here, journey.last_seen)
+  @update_rivals(id, here, max(here, competed_to))
 }
 
 fn Audit.check_vacancy(self, chosen: RoomId, server: ServerId) {
