@@ -26,17 +26,19 @@ fn Record.competes_at(self, server: Distance) -> Bool {
 // What the audit has seen of one server's slots.
 type Ledger {
   ceiling: Size = 0,
-  hosted: Size = 0,
+  hosted: Set<RoomId> = Set(),
   kept: Set<RoomId> = Set(),
   rivals: SortedSet<RoomId> = SortedSet.new(),  // These compete here, and have no slot kept.
 }
 
-fn Ledger.load(self) -> Int { @hosted + @kept.size }
+fn Ledger.load(self) -> Int { @hosted.size + @kept.size }
 
 fn Audit.add_server(edit self, server: ServerId) {
+  // A room that's beyond the new position has got at least as far as the next server.
+  next = @ledgers[@ring.successor(server)]
   var ledger = Ledger {}
-  for id, record in @rooms {
-    if record.competes_at(distance(id, server)) { _ = ledger.rivals.add(id) }
+  for id in next.hosted.keys() + next.kept.keys() + next.rivals.keys() {
+    if @rooms[id].competes_at(distance(id, server)) { _ = ledger.rivals.add(id) }
   }
 
   @ring.add(server)
@@ -78,7 +80,7 @@ fn Audit.check_slot_event(edit self, server: ServerId, event: Event) {
     }
     :accepted(room) => {
       if not @ledgers[server].kept.swap_remove(room.id) { @check_vacancy(room.id, server) }
-      @ledgers[server].hosted += 1
+      @ledgers[server].hosted.add(room.id)
       @see_at(room.id, server, was_passed_on: false)
     }
     :left(id, departure) => {
@@ -93,7 +95,7 @@ fn Audit.check_slot_event(edit self, server: ServerId, event: Event) {
         }
       }
 
-      @ledgers[server].hosted -= 1
+      _ = @ledgers[server].hosted.swap_remove(id)
     }
   }
 }
