@@ -97,6 +97,9 @@ fn main() -> u8 {
   // Nothing swallows a broken rule.
   claim if Audit.observe failed _ or Audit.check_at_rest failed _ { result == 1 }
 
+  // Apart from --help, the command succeeds only once both phases have been audited at rest.
+  claim if result == 0 { cli.report called or Audit.check_at_rest.calls.size == 2 }
+
   options = cli.read<Options>("rooms") catch e { return cli.report(e) }
   churn = options.churn() catch e { return cli.report(e) }
   run_to_exit_code(options, churn, Simulation(options.setup()))
