@@ -170,3 +170,33 @@ test "a new server knows of a room that's on its way back to its successor" {
   ring.settle()
   expect ring.layout() == [[1], [3], [2], []]
 }
+
+// The three tests below show what's behind open questions in NOTES.md.
+
+test "a recalled room misses a vacancy on its way, even if it has lost the slot that it's bound for" {
+  best = room_at(1, 3)
+  var ring =
+    with_rooms([1, 2, 3, 4], 1, [room_at(1, 1), room_at(2, 2), best, room_at(2, 4, priority: 2)])
+  for ceiling in [2, 1] { ring.send(1, :ceiling(ceiling)) }
+
+  // Going by way of server 3, the close reaches server 2 just after the recall does.
+  ring.send(3, search_for(room_at(2, 2), :close))
+  ring.settle()
+  expect ring.layout() == [[1], [4], [3], []]
+}
+
+test "a new server passes on a room in its backlog though it will have space, and pulls it back" {
+  var ring = Bench([1], 1)
+  ring.join(2, ceiling: 1)
+  ring.ask(room_at(2, 1), :open)
+  expect ring.layout() == [[], [1]] and pulls(ring) == [(1, 1)]
+}
+
+test "a chain is counted afresh if the room that it chose closes" {
+  var ring =
+    with_rooms([1, 2, 3, 4], 1, [room_at(1, 1), room_at(1, 2), room_at(2, 3), room_at(2, 4)])
+  ring.send(1, search_for(room_at(1, 1), :close))
+  ring.send(3, search_for(room_at(2, 3), :close))
+  ring.settle()
+  expect ring.layout() == [[2], [4], [], []] and pulls(ring) == [(2, 1), (4, 1)]
+}
