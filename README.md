@@ -39,9 +39,10 @@ join. The report begins like this, where `natural` is the load with no ceiling:
     11.081s  server 1 hands back room 3 (priority 2), as step 2 of a chain
     11.084s  server 3 accepts room 3 (priority 2) with 2 messages
 
-It exits with 1 if its audit finds a broken rule, and with 2 for a wrong option. Sizes are limited
-only by memory, and it exits with 102 if that runs out. A million rooms on 8 servers take about 25
-seconds and 730 MB.
+It exits with 1 if its audit finds a broken rule, and with 2 for a wrong option. It exits with 102 if
+memory runs out. A million rooms on 8 servers take under 30 seconds and about 800 MB. A run's time
+follows the packets that it simulates. Those grow quickly when rooms are far from home, as with many
+servers and no slack, or thousands of joins among thousands of rooms.
 
 ## The code
 
@@ -65,11 +66,12 @@ audited as it runs.
 **Proved**
 - The rooms that a server hosts, plus those that it keeps a slot for, never exceed the last ceiling
   that it heard. A new server has no slots until it's welcomed, and then goes by the last ceiling in
-  its backlog. Its slots take a room exactly when one was kept for it, or one is free that no room is
-  waiting for.
+  its backlog. A server's slots take a room exactly when one was kept for it, or one is free that no
+  room is waiting for.
 - A vacancy goes to the highest-priority room on the server's waiting list. After each message, a
-  server that has joined has no free slot while that list has a room. That the list holds just the
-  rooms that overflowed past the server is only audited and tested.
+  server that has joined has no free slot while that list has a room. That the list holds the rooms
+  that overflowed past the server is only audited and tested. It leaves out a room that's being
+  recalled nearer its home, even one that's then refused there (see NOTES.md).
 - Whatever message a server handles, each room that it had, was sent or opened ends up exactly once
   in a slot, parked, in its backlog or in a message to a server. Every chat message that the room
   held, or that the server acknowledged, is there at its own index, and there are no others. Only a
@@ -79,7 +81,8 @@ audited as it runs.
   and in the order sent, and the transport is quiet only when every link has queued them all. Handing
   them from that queue to the nodes is only tested.
 - The ceilings' formula leaves a slot for every room, and gives no server more than the average
-  number of slots rounded up, or 1. The registry's counting and announcing are only tested.
+  number of slots rounded up, or 1. When the registry announces ceilings, it tells every server whose
+  ceiling has changed. That it counts the rooms, and announces after each change, is only tested.
 - A run that passes has been audited at rest twice, and anything that the audit rejects ends the
   command with 1. That the audit sees every step, and rejects the right things, is only tested.
 
@@ -90,10 +93,11 @@ to forget one that it hosts. The proof that it loses no room relies on that.
 - At each step: a room has at most one host, it arrives with the messages that it left with, and each
   acknowledgment names its message's true place. No open room is reported missing.
 - At each step: no server is beyond its ceiling, and none refuses a room unless it's full, or evicts
-  one unless it's too full. No vacancy is left unused, or goes to a room while a better one has
-  overflowed past it. The audit tells which rooms those are from where it saw them, and not from the
-  server's list. A room that has closed, or been recalled nearer its home, may be either chosen or
-  skipped, since the server may not have heard yet.
+  one unless it's too full. A new server counts as full while it handles its backlog. No vacancy is
+  left unused, or goes to a room while a better one has overflowed past it. The audit tells which
+  rooms those are from where it saw them, and not from the server's list. A room that has closed, or
+  been recalled nearer its home, may be either chosen or skipped, since the server may not have
+  heard yet.
 - Once things are quiet: every request was answered once, no move or join is unfinished, every open
   room has a host and all its messages, no server has more than its share, and each server remembers
   just the rooms that are beyond it, and is full if there are any.
@@ -102,4 +106,6 @@ to forget one that it hosts. The proof that it loses no room relies on that.
 - Placement matches a plain model of the spec, when changes come one at a time.
 - The audit passes for every delivery order of some small races, and for generated workloads on
   generated faults. Those runs also come to rest, which isn't proved.
+- The reported search lengths and the number of moves match a count of what was delivered.
+- The time for each packet stays within 15 times a small cluster's, with up to 150,000 servers.
 - The audit rejects an example of each kind of broken rule.
