@@ -87,7 +87,7 @@ data Onlooker {
   post_visits: Map<PostId, Int> = Map(),
   room_visits: Map<RoomId, Int> = Map(),
   ever_hosted: Set<RoomId> = Set(),
-  departures: Int = 0,
+  moves: Int = 0,
 }
 
 // Watches this many deliveries, or as many as there are.
@@ -103,7 +103,8 @@ fn Onlooker.watch(edit self, edit simulation: Simulation, deliveries: Int) {
     before = simulation.cluster.servers[server].slots.hosted.keys()
     simulation.deliver(message)
     after = simulation.cluster.servers[server].slots.hosted.keys()
-    @departures += before.count(id => not after.has(id))
+    is_close = body is :search(search) and search.request.action is :close
+    if not is_close { @moves += before.count(id => not after.has(id)) }
     @ever_hosted.extend(after)
   }
 }
@@ -134,7 +135,7 @@ test "the searches and moves that are reported are the ones that an onlooker cou
 ) {
   faults = Faults { loss: 20, duplicates: 20, partitions: 20, max_delay: 30ms }
   var simulation = Simulation(Setup { seed, servers, slack: 0, faults })
-  var onlooker = Onlooker {}, closes = 0
+  var onlooker = Onlooker {}
   for (drawn, deliveries) in steps {
     // A step that had to wait for a room would deliver messages behind the onlooker's back.
     step = if drawn is :post | :close and simulation.usable_rooms.is_empty() {
@@ -143,7 +144,6 @@ test "the searches and moves that are reported are the ones that an onlooker cou
       drawn
     }
 
-    if step is :close { closes += 1 }
     simulation.start(step)
     onlooker.watch(edit simulation, deliveries)
   }
@@ -152,5 +152,5 @@ test "the searches and moves that are reported are the ones that an onlooker cou
   counted = simulation.stats
   expect lengths_in(counted.placements) == onlooker.room_visits.values().sorted()
   expect lengths_in(counted.lookups) == onlooker.post_visits.values().sorted()
-  expect counted.evictions + counted.pulls.total() == onlooker.departures - closes
+  expect counted.evictions + counted.pulls.total() == onlooker.moves
 }
