@@ -3,23 +3,6 @@
 ## Open questions
 SPEC.md leaves these open. Each is followed by what the program does today.
 
-- **Is the ceiling the same for every server?** Not quite. The slots (the open rooms plus some
-  slack, rounded up) are dealt out in turn, so ceilings differ by at most one. With one shared
-  ceiling, a single room that closed could make every full server move a room at once.
-- **What if a ceiling falls below a server's load?** The server at once gives up its
-  lowest-priority rooms, whether they're hosted or on their way in, until it fits.
-- **What is a room's priority?** A number that it gets when it opens, where 1 is the highest. Of
-  two rooms with the same number, the older comes first. A new room never displaces another.
-- **Can servers crash or leave?** No. The spec has only a faulty network and servers that join. A
-  server can be cut off for a while, and keeps its state meanwhile.
-- **Does a room that's being recalled still compete for the vacancies on its way?** No, not until it
-  has been back to the server that recalled it, even if a falling ceiling takes its slot meanwhile.
-  It can then end up beyond a server that gave a vacancy to a lower-priority room, which bends rule 2.
-  The alternative is to hold those vacancies empty until the room has landed, which takes a new
-  message and slows every chain.
-- **May a new server pass on a room that it will have space for?** Yes. It passes on every room that
-  reached it before it was welcomed, and then pulls back the best. That adds moves and lengthens
-  searches. The alternative is to rank those rooms first, and keep the best.
 - **Does a chain go on if its vacancy changes hands?** The moves do, but the report counts a new
   chain from step 1 when the chosen room closes or goes nearer its home. So chains can be longer than
   it says. The alternative is to remember a step for each slot that's kept.
@@ -29,14 +12,25 @@ SPEC.md leaves these open. Each is followed by what the program does today.
 
 ## Rules that must always hold
 1. A server never has more rooms than its current ceiling, counting rooms on their way in.
-2. A vacancy goes to the highest-priority room that overflowed past it, apart from one that's being
-   recalled nearer its home.
+2. A vacancy goes to the highest-priority room that overflowed past it. Once a server nearer its
+   home keeps a slot for a room, the room counts as that server's, and no longer as having overflowed
+   past the servers beyond. If it loses that slot, it's like a room that was pushed onward: it
+   competes at each server again as it reaches it. No vacancy is held empty for it.
 3. Once a message is acknowledged, it keeps its place in its room, however often the room moves.
 4. No open room is lost, and no room is served by two servers at once.
 5. Every request is answered exactly once, and an open room is never reported missing.
 6. Once things are quiet, a room is away from home only if every server that it passed is full.
 
 ## Other rules
+- Ceilings may differ by one, since the slots (the open rooms plus some slack, rounded up) are dealt
+  out in turn.
+- When a ceiling falls below a server's load, the server at once gives up its lowest-ranked rooms,
+  whether they're hosted or on their way in, until it fits.
+- Rooms rank by priority, where 1 is the highest, and then by age, with the older first. A room gets
+  its priority when it opens. A new room never displaces another.
+- Servers don't crash, and for now they don't leave. One that's cut off keeps its state meanwhile.
+- A new server may pass on rooms that reached it before its welcome, even if it will have space for
+  them. It then pulls back the best.
 - A server's current ceiling is the last that it has heard from the registry. It has no slots until
   it hears one, and no announced ceiling is below 1. Older servers get the odd slots.
 - A slot that's kept for a room isn't taken away for a better room that overflows later.

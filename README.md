@@ -70,8 +70,8 @@ audited as it runs.
   room is waiting for.
 - A vacancy goes to the highest-priority room on the server's waiting list. After each message, a
   server that has joined has no free slot while that list has a room. That the list holds the rooms
-  that overflowed past the server is only audited and tested. It leaves out a room that's being
-  recalled nearer its home, even one that's then refused there (see NOTES.md).
+  that overflowed past the server is only audited and tested. Rule 2 in NOTES.md says which rooms
+  those are.
 - Whatever message a server handles, each room that it had, was sent or opened ends up exactly once
   in a slot, parked, in its backlog or in a message to a server. Every chat message that the room
   held, or that the server acknowledged, is there at its own index, and there are no others. Only a

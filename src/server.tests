@@ -171,8 +171,6 @@ test "a new server knows of a room that's on its way back to its successor" {
   expect ring.layout() == [[1], [3], [2], []]
 }
 
-// The three tests below show what's behind open questions in NOTES.md.
-
 test "a recalled room misses a vacancy on its way, even if it has lost the slot that it's bound for" {
   best = room_at(1, 3)
   var ring =
