@@ -91,6 +91,22 @@ test "a trace shows a chain of moves as it happens" with scenarios {
   })
 }
 
+test "a chain goes on when the room that its slot was kept for has closed" with scenarios {
+  with_tool(() => {
+    output = output_of(
+      "--servers 4 --rooms 4 --opens 0 --closes 2 --joins 0 --messages 0 --slack 0 --seed 946 --trace"
+    )
+    expect has_line(output, "0.644s server 1 hands back room 3 (priority 3), as step 2 of a chain")
+    expect has_line(output, "longest chain of pulls 2")
+  })
+}
+
+const report_of_seed_4: [u8] = embed "../test/outputs/seed-4.txt"
+
+test "an ordinary run's report counts whole chains" with scenarios {
+  with_tool(() => { expect output_of("--seed 4") == report_of_seed_4.utf8() })
+}
+
 // Room 2 visits server 2 and then server 1, which parks it until its ceiling arrives.
 test "a new room that's parked and then accepted there has visited that server once"
     with scenarios {

@@ -190,11 +190,22 @@ test "a new server passes on a room in its backlog though it will have space, an
   expect ring.layout() == [[], [1]] and pulls(ring) == [(1, 1)]
 }
 
-test "a chain is counted afresh if the room that it chose closes" {
+test "a chain goes on if the room that it chose closes" {
   var ring =
     with_rooms([1, 2, 3, 4], 1, [room_at(1, 1), room_at(1, 2), room_at(2, 3), room_at(2, 4)])
   ring.send(1, search_for(room_at(1, 1), :close))
   ring.send(3, search_for(room_at(2, 3), :close))
   ring.settle()
-  expect ring.layout() == [[2], [4], [], []] and pulls(ring) == [(2, 1), (4, 1)]
+  expect ring.layout() == [[2], [4], [], []] and pulls(ring) == [(2, 1), (4, 2)]
+}
+
+// Server 2's slot belongs to step 2, but the room that gets it is parked there with a close
+// waiting.
+test "a parked room that closes as soon as it's accepted leaves a slot of step 1" {
+  parked = room_at(3, 4)
+  var ring =
+    with_rooms([1, 2, 3], 1, [room_at(1, 1), room_at(1, 2), room_at(2, 3, priority: 2), parked])
+  ring.ask(parked, :close)
+  ring.ask(room_at(1, 1), :close)
+  expect ring.layout() == [[2], [3], []] and pulls(ring) == [(2, 1), (3, 1)]
 }
