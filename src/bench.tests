@@ -29,30 +29,35 @@ pub fn Bench.send(edit self, server: Size, take message: ToServer) {
 }
 
 pub fn Bench.settle(edit self) {
-  while @in_flight.pop_front() is some(message) {
-    @stats.observe_delivery(message)
-    if message is :to_gateway(_, :answer(answer)) {
-      @answers.push(answer)
-      @stats.observe(:answered(answer))
-    }
+  while @in_flight.pop_front() is some(message) { _ = @deliver(message) }
+}
 
-    if message is :to_server(id, body) {
-      var out = Output { node: :server(id) }
-      @servers[id].handle(body, edit out)
-      for next in out.messages { @in_flight.push_back(next) }
-      for event in out.events { @stats.observe(event) }
-      @events.extend(out.events)
-    }
+fn Bench.deliver(edit self, message: Message) -> Output {
+  @stats.observe_delivery(message)
+  if message is :to_gateway(_, :answer(answer)) {
+    @answers.push(answer)
+    @stats.observe(:answered(answer))
   }
+
+  var out = Output { node: message.recipient() }
+  if message is :to_server(id, body) { @servers[id].handle(body, edit out) }
+  for next in out.messages { @in_flight.push_back(next) }
+  for event in out.events { @stats.observe(event) }
+  @events.extend(out.events)
+  out
 }
 
 pub fn search_for(room: RoomId, action: Action) -> ToServer {
   :search(Search { request: Request { gateway: 0, room, action } })
 }
 
+fn Bench.submit(edit self, room: RoomId, action: Action) {
+  @send(Ring(@servers.keys()).home(room.position).number, search_for(room, action))
+}
+
 // Sends a request to the room's home, and lets all that follows from it happen.
 pub fn Bench.ask(edit self, room: RoomId, action: Action) {
-  @send(Ring(@servers.keys()).home(room.position).number, search_for(room, action))
+  @submit(room, action)
   @settle()
 }
 
@@ -68,4 +73,39 @@ pub fn Bench.layout(self) -> List<List<Size>> {
   Ring(@servers.keys())
     .servers()
     .map(id => @servers[id].slots.hosted.keys().map(room => room.number).sorted())
+}
+
+pub type Spot = Int where 1 <= it <= 5
+pub type Priority = Int where 1 <= it <= 3
+pub type LowCeiling = Int where 0 <= it <= 3
+pub type FewDeliveries = Int where 0 <= it <= 6
+
+// A ceiling for a spot that has no server makes one join there.
+pub type Change = open(Spot, Priority) | close(which: u8) | ceiling(Spot, LowCeiling)
+
+// Makes each change while earlier ones are still under way, on a ring that's mostly too full. After
+// each message that a server handles, `watch` gets the server, the message and what came of it.
+pub fn churn(changes: [(Change, FewDeliveries)], watch: fn(Server, ToServer, Output)) {
+  var ring = Bench([1, 3, 5], 0), rooms = List<RoomId>()
+  for number in [1, 3, 5] { ring.send(number, :ceiling(1)) }
+  for number, (change, deliveries) in changes {
+    match change {
+      :open(spot, priority) => {
+        id = RoomId { priority, number, position: u64(spot) }
+        rooms.push(id)
+        ring.submit(id, :open)
+      }
+      :close(which) => if not rooms.is_empty() {
+        ring.submit(rooms.remove(Int(which) % rooms.size), :close)
+      }
+      :ceiling(spot, ceiling) if ring.servers.has(at(spot)) => ring.send(spot, :ceiling(ceiling))
+      :ceiling(spot, ceiling) => ring.join(spot, ceiling)
+    }
+
+    for _ in 0..deliveries {
+      message = ring.in_flight.pop_front() else break
+      out = ring.deliver(message)
+      if message is :to_server(id, body) { watch(ring.servers[id], body, out) }
+    }
+  }
 }

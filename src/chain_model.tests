@@ -1,0 +1,60 @@
+// Compares the steps of chains with those of someone who labels every slot, and follows it around.
+import ./bench { Change, FewDeliveries, churn }
+import ./protocol { ChainStep, Event, Output, ToServer }
+import ./ring { ServerId }
+import ./room { RoomId }
+
+// One server's slots, each with the step that it belongs to unless it has a room in it.
+data Labels {
+  ceiling: Size = 0,
+  hosted: Size = 0,
+  free: List<ChainStep> = [],
+  kept: Map<RoomId, ChainStep> = Map(),
+  asked: Map<RoomId, ChainStep> = Map(),  // the last recall of each room that reached the server
+}
+
+fn Labels.take_free(edit self) -> ChainStep { @free.pop() else panic("a slot is free") }
+
+fn Labels.follow(edit self, event: Event) {
+  match event {
+    :new_ceiling(ceiling) => @ceiling = ceiling
+    :reserved(id) => @kept[id] = @take_free()
+    :unreserved(id) => @free.push(@kept.swap_remove(id) else panic("a slot was kept"))
+    :accepted(room) => {
+      if @kept.swap_remove(room.id) is none { _ = @take_free() }
+      @hosted += 1
+    }
+    :left(_, departure) => {
+      @hosted -= 1
+      @free.push(if departure is :recalled(step) { step + 1 } else { 1 })
+    }
+    :submitted(_) | :answered(_) | :passed(_) | :appended(_, _) => {}
+  }
+
+  // Slots above the ceiling are gone, and those that a higher ceiling adds belong to step 1.
+  vacancies = max(0, @ceiling - @hosted - @kept.size)
+  @free.truncate(vacancies)
+  @free.grow_to(vacancies, 1)
+}
+
+fn Labels.check(edit self, message: ToServer, out: Output) {
+  if message is :recall(id, step) { @asked[id] = step }
+  for event in out.events {
+    if event is :left(id, :recalled(step)) { expect step == @asked[id] }
+    @follow(event)
+  }
+
+  // A server asks for a room either to fill a slot of its own, or because it was asked.
+  for sent in out.messages {
+    if sent is :to_server(_, :recall(id, step)) { expect step == (@kept.get(id) else @asked[id]) }
+  }
+}
+
+test "each pull has the step of the slot that it was asked for, whoever had that slot before" (
+  changes: [(Change, FewDeliveries); 200],
+) {
+  var labels = Map<ServerId, Labels>()
+  churn(changes, (server, message, out) => {
+    labels.get_or_insert(server.id, Labels {}).check(message, out)
+  })
+}
