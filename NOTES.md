@@ -3,9 +3,6 @@
 ## Open questions
 SPEC.md leaves these open. Each is followed by what the program does today.
 
-- **Does a chain go on if its vacancy changes hands?** The moves do, but the report counts a new
-  chain from step 1 when the chosen room closes or goes nearer its home. So chains can be longer than
-  it says. The alternative is to remember a step for each slot that's kept.
 - **What if a run outlasts the simulated clock?** The clock stops at about 36,500 years, which is 320
   million steps at `--pace 1h`. There's no warning, and the reported time is too short. The
   alternative is to end such a run with an error.
@@ -20,6 +17,7 @@ SPEC.md leaves these open. Each is followed by what the program does today.
 4. No open room is lost, and no room is served by two servers at once.
 5. Every request is answered exactly once, and an open room is never reported missing.
 6. Once things are quiet, a room is away from home only if every server that it passed is full.
+7. A chain's count never starts again because a slot changed hands.
 
 ## Other rules
 - Ceilings may differ by one, since the slots (the open rooms plus some slack, rounded up) are dealt
@@ -41,6 +39,10 @@ SPEC.md leaves these open. Each is followed by what the program does today.
 - A search's length is the number of visits to servers, including the first and the last. A new
   room's search lasts until a server first accepts it.
 - A move is counted when a room leaves its host, even if a falling ceiling sends it back there.
+- A slot that's freed by a pull of step N belongs to step N + 1, and keeps that step however often its
+  room closes or is recalled nearer home before arriving. A slot from a host's closing a room, or from
+  a higher ceiling, belongs to step 1. That includes a parked room that closes as it's accepted.
+- If several servers ask for one room, its pull has the step of the recall that reaches its host.
 - The simulation has three gateways, and gives each room a priority from 1 to 3 at random.
 - Fault percentages go up to 99, so that every run can end. `--delay` and `--pace` go up to an hour.
 - A trace has no line for a kept slot that's given up, and says that a parked room was passed on.

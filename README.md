@@ -107,5 +107,6 @@ to forget one that it hosts. The proof that it loses no room relies on that.
 - The audit passes for every delivery order of some small races, and for generated workloads on
   generated faults. Those runs also come to rest, which isn't proved.
 - The reported search lengths and the number of moves match a count of what was delivered.
+- Each pull's step in its chain matches a model that follows the slots as they change hands.
 - The time for each packet stays within 15 times a small cluster's, with up to 150,000 servers.
 - The audit rejects an example of each kind of broken rule.

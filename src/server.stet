@@ -56,7 +56,7 @@ pub fn Server.handle(edit self, take message: ToServer, edit out: Output) {
     return
   }
 
-  var next_step: ChainStep = 1
+  var vacancy_step = @step_of_slot_freed_by(message)
   match take message {
     :search(search) => @route(search, edit out)
     :overflow(room) => @place(room, edit out)
@@ -64,10 +64,7 @@ pub fn Server.handle(edit self, take message: ToServer, edit out: Output) {
       if @slots.hosted.has(id) { panic("a room that closed elsewhere isn't hosted here") }
       @forget(id, edit out)
     }
-    :recall(id, step) => {
-      if @slots.hosted.has(id) { next_step = step + 1 }
-      @give_up(id, step, edit out)
-    }
+    :recall(id, step) => @give_up(id, step, edit out)
     :hand_back(room) => @take_back(room, edit out)
     :ceiling(ceiling) => @adopt_ceiling(ceiling, edit out)
     :make_way(newcomer) => @make_way(newcomer, edit out)
@@ -76,13 +73,26 @@ pub fn Server.handle(edit self, take message: ToServer, edit out: Output) {
     :welcome(welcome) => @start_serving(welcome, edit out)
   }
 
-  while @slots.reserve_vacancy() is some(id) {
+  while @slots.reserve_vacancy(vacancy_step) is some(id) {
     invariant every item: Item {
       balances(old @account(out, item), copies_carried(old message, item), @account(out, item))
     }
 
     out.events.push(:reserved(id))
-    @recall(id, next_step, edit out)
+    @recall(id, vacancy_step, edit out)
+
+    // Any further vacancy is from a higher ceiling, or from a parked room that closed on arrival.
+    vacancy_step = 1
+  }
+}
+
+// A pull frees a slot for the next step of its chain, and a slot that was only kept keeps its step.
+// Any other slot starts a chain.
+fn Server.step_of_slot_freed_by(self, message: ToServer) -> ChainStep {
+  match message {
+    :recall(id, step) if @slots.hosted.has(id) => step + 1
+    :recall(id, _) | :forget(id) => @slots.incoming.get(id) else 1
+    else => 1
   }
 }
 

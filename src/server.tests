@@ -190,13 +190,24 @@ test "a new server passes on a room in its backlog though it will have space, an
   expect ring.layout() == [[], [1]] and pulls(ring) == [(1, 1)]
 }
 
-test "a chain goes on if the room that it chose closes" {
+// Server 3 asks for room 4 as step 1, and then server 2 does as step 2.
+test "a room that two servers ask for has the step of the recall that reaches its host" {
   var ring =
     with_rooms([1, 2, 3, 4], 1, [room_at(1, 1), room_at(1, 2), room_at(2, 3), room_at(2, 4)])
   ring.send(1, search_for(room_at(1, 1), :close))
   ring.send(3, search_for(room_at(2, 3), :close))
   ring.settle()
-  expect ring.layout() == [[2], [4], [], []] and pulls(ring) == [(2, 1), (4, 2)]
+  expect ring.layout() == [[2], [4], [], []] and pulls(ring) == [(2, 1), (4, 1)]
+}
+
+test "a chain goes on if the room that it chose closes" {
+  chosen = room_at(2, 4)
+  var ring =
+    with_rooms([1, 2, 3, 4], 1, [room_at(1, 1), room_at(1, 2), room_at(2, 3, priority: 2), chosen])
+  ring.send(1, search_for(room_at(1, 1), :close))
+  ring.send(4, search_for(chosen, :close))
+  ring.settle()
+  expect ring.layout() == [[2], [3], [], []] and pulls(ring) == [(2, 1), (3, 2)]
 }
 
 // Server 2's slot belongs to step 2, but the room that gets it is parked there with a close

@@ -1,13 +1,14 @@
 // One server's slots: the rooms that it hosts, those that it keeps a slot for, and those that
 // overflowed past it. Every decision about who gets a slot is made here.
 import sorted { SortedMap }
+import ./protocol { ChainStep }
 import ./room { PostId, Room, RoomId }
 
-// The three maps are in order of rank.
+// The three maps are in order of rank. Each slot that's kept has the step that it belongs to.
 pub type Slots {
   pub readonly ceiling: Size,
   pub readonly hosted: SortedMap<RoomId, Room> = SortedMap.new(),
-  pub readonly incoming: SortedMap<RoomId, ()> = SortedMap.new(),
+  pub readonly incoming: SortedMap<RoomId, ChainStep> = SortedMap.new(),
   pub readonly waiting: SortedMap<RoomId, ()> = SortedMap.new(),
 }
   claim @hosted.is_valid() and @incoming.is_valid() and @waiting.is_valid()
@@ -54,10 +55,12 @@ pub fn Slots.remember(edit self, id: RoomId) {
 }
 
 // If there's a vacancy and a room that waits for it, keeps the slot for that room.
-pub fn Slots.reserve_vacancy(edit self) -> RoomId? {
+pub fn Slots.reserve_vacancy(edit self, step: ChainStep) -> RoomId? {
   claim (result is none) == old (@load() == @ceiling or @waiting.size == 0)
   claim if result is some(chosen) {
-    (old @waiting).has(chosen) and @incoming.has(chosen) and changes_only(old self, self, chosen)
+    (old @waiting).has(chosen)
+      and @incoming.get(chosen) == step
+      and changes_only(old self, self, chosen)
   }
 
   claim if result is some(chosen) {
@@ -71,7 +74,7 @@ pub fn Slots.reserve_vacancy(edit self) -> RoomId? {
 
   if @load() == @ceiling { return none }
   chosen = (try @waiting.pop_first()).key
-  _ = @incoming.put(chosen, ())
+  _ = @incoming.put(chosen, step)
   chosen
 }
 
@@ -145,7 +148,7 @@ pub spec fn changes_only(before: Slots, after: Slots, id: RoomId) -> Bool {
   every other: RoomId {
     if other != id {
       after.hosted.get(other) == before.hosted.get(other)
-        and after.incoming.has(other) == before.incoming.has(other)
+        and after.incoming.get(other) == before.incoming.get(other)
         and after.waiting.has(other) == before.waiting.has(other)
     }
   }
