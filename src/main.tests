@@ -101,10 +101,27 @@ test "a chain goes on when the room that its slot was kept for has closed" with 
   })
 }
 
-const report_of_seed_4: [u8] = embed "../test/outputs/seed-4.txt"
+const outputs = embed "../test/outputs/"
+
+// Compares all that a run prints with the file for its seed.
+fn expect_output(seed: Int, options: Str = "") {
+  (_, expected) =
+    outputs.first_where(((name, _)) => name == "seed-{seed}.txt") else panic("the seed has a file")
+  expect output_of("--seed {seed} {options}") == expected.utf8()
+}
 
 test "an ordinary run's report counts whole chains" with scenarios {
-  with_tool(() => { expect output_of("--seed 4") == report_of_seed_4.utf8() })
+  with_tool(() => expect_output(4))
+}
+
+test "a trace shows each slot that's given up" with scenarios {
+  (seed, sizes) = each(
+    (946, "--servers 4 --rooms 4 --closes 2 --joins 0"),   // Its room has closed.
+    (2178, "--servers 4 --rooms 6 --closes 0 --joins 0"),  // Its room is recalled nearer home.
+    (1925, "--servers 3 --rooms 5 --closes 0 --joins 1"),  // The ceiling falls.
+    (55, "--servers 3 --rooms 4 --closes 2 --joins 0"),    // No other room wants it.
+  )
+  with_tool(() => expect_output(seed, "{sizes} --opens 0 --messages 0 --slack 0 --trace"))
 }
 
 // Room 2 visits server 2 and then server 1, which parks it until its ceiling arrives.
