@@ -18,6 +18,7 @@ SPEC.md leaves these open. Each is followed by what the program does today.
 5. Every request is answered exactly once, and an open room is never reported missing.
 6. Once things are quiet, a room is away from home only if every server that it passed is full.
 7. A chain's count never starts again because a slot changed hands.
+8. From the trace alone, a reader can tell which rooms each server hosts or keeps a slot for.
 
 ## Other rules
 - Ceilings may differ by one, since the slots (the open rooms plus some slack, rounded up) are dealt
@@ -45,4 +46,6 @@ SPEC.md leaves these open. Each is followed by what the program does today.
 - If several servers ask for one room, its pull has the step of the recall that reaches its host.
 - The simulation has three gateways, and gives each room a priority from 1 to 3 at random.
 - Fault percentages go up to 99, so that every run can end. `--delay` and `--pace` go up to an hour.
-- A trace has no line for a kept slot that's given up, and says that a parked room was passed on.
+- A trace says that a slot is given up before it shows the slot's next use. When a ceiling falls,
+  those lines follow the ceiling's line, mixed with the pushes, with the lowest-ranked room first.
+- A trace says that a parked room was passed on.

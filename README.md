@@ -27,7 +27,8 @@ join. The report begins like this, where `natural` is the load with no ceiling:
          1     93.4%        5     16       16          7  ###+++++++++++++
     The average load is 12.5, and the highest is 16. With no ceiling it would be 33.
 
-`--trace` also prints each placement and move. This run ends with a chain:
+`--trace` also prints each placement and move, and each slot that's kept for a room or given up
+before the room arrives. This run ends with a chain:
 
     tmp/main --servers 3 --rooms 3 --opens 0 --joins 0 --slack 0 --messages 9 --pace 1s --seed 4 --trace
 
@@ -108,5 +109,6 @@ to forget one that it hosts. The proof that it loses no room relies on that.
   generated faults. Those runs also come to rest, which isn't proved.
 - The reported search lengths and the number of moves match a count of what was delivered.
 - Each pull's step in its chain matches a model that follows the slots as they change hands.
+- The trace's lines are enough to work out which rooms each server hosts or keeps a slot for.
 - The time for each packet stays within 15 times a small cluster's, with up to 150,000 servers.
 - The audit rejects an example of each kind of broken rule.

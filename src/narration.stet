@@ -11,10 +11,11 @@ fn deed(event: Event) -> Text? {
     :new_ceiling(ceiling) => "has a ceiling of {ceiling}"
     :passed(id) => "is full, and passes on {id}"
     :reserved(id) => "keeps a slot for {id}"
+    :unreserved(id) => "gives up its slot for {id}"
     :accepted(room) => "accepts {room.id} with {room.history.size.with_noun("message", "messages")}"
     :left(id, :closed) => "closes {id}"
     :left(id, :evicted) => "pushes {id} onward"
     :left(id, :recalled(step)) => "hands back {id}, as step {step} of a chain"
-    :submitted(_) | :answered(_) | :appended(_, _) | :unreserved(_) => none
+    :submitted(_) | :answered(_) | :appended(_, _) => none
   }
 }
