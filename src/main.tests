@@ -73,6 +73,49 @@ test "impossible options are refused" with scenarios {
   })
 }
 
+test "a run whose steps would take over 10,000 years is refused" with scenarios {
+  most = Size.largest()
+  arguments = each(
+    "--messages 400000000 --pace 1h",
+    "--messages 87599799 --pace 1h",
+    "--rooms 43799500 --pace 1h --trace",
+    "--rooms {most} --opens {most} --closes {most} --messages {most} --joins {most} --pace 1h",
+  )
+  message = "--pace times the number of steps is more than 87,600,000 hours"
+  with_tool(() => {
+    expect run_command(arguments)
+      == CommandResult { exit_code: 2, stderr: "rooms: {message} (see --help)\n" }
+  })
+}
+
+// Runs this long take minutes, so this stops once the options have been checked.
+test "steps that take exactly 10,000 years are allowed, and one more of any kind is refused" {
+  (pace, messages) = each((1h, 87_599_798), (1ms, 315_359_999_999_798))
+  longest = Options { pace, messages, opens: none, closes: none, trace: false }
+  expect longest.churn() == Mix { opens: 50, posts: messages, closes: 50, joins: 2 }
+  for longer in [
+    Options { ..longest, rooms: 101 },
+    Options { ..longest, opens: 51 },
+    Options { ..longest, closes: 51 },
+    Options { ..longest, messages: messages + 1 },
+    Options { ..longest, joins: 3 },
+  ] {
+    expect longer.churn() fails _
+  }
+}
+
+test "any number of steps is allowed at a pace of 0s" {
+  most = Size.largest()
+  expect Options {
+    pace: 0s,
+    messages: most,
+    joins: most,
+    opens: none,
+    closes: none,
+    trace: false,
+  }.churn() == Mix { opens: 50, posts: most, closes: 50, joins: most }
+}
+
 test "a trace shows a chain of moves as it happens" with scenarios {
   with_tool(() => {
     output = output_of(
