@@ -57,6 +57,12 @@ fn Options.churn(self) -> Mix {
   Mix { opens, posts: @messages, closes, joins: @joins }
 }
 
+// A Duration's arithmetic clamps at the end of its range, where the clock would silently stop.
+spec fn clock_can_count(options: Options, churn: Mix) -> Bool {
+  steps = options.rooms + churn.opens + churn.posts + churn.closes + churn.joins
+  (options.pace * steps).micros() == options.pace.micros() * steps
+}
+
 fn print_section(title: Str, body: Str) { Console.print("{title}\n{body}") }
 
 fn run(options: Options, churn: Mix, edit world: Simulation) {
@@ -99,6 +105,9 @@ fn main() -> u8 {
 
   // Apart from --help, the command succeeds only once both phases have been audited at rest.
   claim if result == 0 { cli.report called or Audit.check_at_rest.calls.size == 2 }
+
+  // No run starts whose steps would outlast the clock.
+  claim before run(started, mix, _) { clock_can_count(started, mix) }
 
   options = cli.read<Options>("rooms") catch e { return cli.report(e) }
   churn = options.churn() catch e { return cli.report(e) }
