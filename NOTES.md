@@ -1,11 +1,7 @@
 # Notes
 
 ## Open questions
-SPEC.md leaves these open. Each is followed by what the program does today.
-
-- **What if a run outlasts the simulated clock?** The clock stops at about 36,500 years, which is 320
-  million steps at `--pace 1h`. There's no warning, and the reported time is too short. The
-  alternative is to end such a run with an error.
+None.
 
 ## Rules that must always hold
 1. A server never has more rooms than its current ceiling, counting rooms on their way in.
@@ -46,6 +42,7 @@ SPEC.md leaves these open. Each is followed by what the program does today.
 - If several servers ask for one room, its pull has the step of the recall that reaches its host.
 - The simulation has three gateways, and gives each room a priority from 1 to 3 at random.
 - Fault percentages go up to 99, so that every run can end. `--delay` and `--pace` go up to an hour.
+- The limit of 10,000 years counts only the steps and their pace. Waiting for the network adds to that.
 - A trace says that a slot is given up before it shows the slot's next use. When a ceiling falls,
   those lines follow the ceiling's line, mixed with the pushes, with the lowest-ranked room first.
 - A trace says that a parked room was passed on.

@@ -40,6 +40,9 @@ before the room arrives. This run ends with a chain:
     11.081s  server 1 hands back room 3 (priority 2), as step 2 of a chain
     11.084s  server 3 accepts room 3 (priority 2) with 2 messages
 
+A run's steps (rooms, opens, closes, messages and joins, added up) times its `--pace` may come to at
+most 87,600,000 hours, which is 10,000 years. A longer run is refused at the start, as a wrong option.
+
 It exits with 1 if its audit finds a broken rule, and with 2 for a wrong option. It exits with 102 if
 memory runs out. A million rooms on 8 servers take under 30 seconds and about 800 MB. A run's time
 follows the packets that it simulates. Those grow quickly when rooms are far from home, as with many
@@ -86,6 +89,9 @@ audited as it runs.
   ceiling has changed. That it counts the rooms, and announces after each change, is only tested.
 - A run that passes has been audited at rest twice, and anything that the audit rejects ends the
   command with 1. That the audit sees every step, and rejects the right things, is only tested.
+- No run starts if its steps times its pace come to more than 10,000 years, which the clock can count
+  exactly. That a run within the limit is allowed is only tested. Time spent waiting for the network
+  isn't bounded, and has the clock's other 26,500 years.
 
 **Checked by each server**, which panics if it would host or park a second copy of a room, or is told
 to forget one that it hosts. The proof that it loses no room relies on that.

@@ -10,6 +10,9 @@ import ./workload { Mix, Workload }
 
 type Pace = Duration where 0s <= it <= 1h, "must be from 0s to 1h"
 
+// This is 10,000 years. The clock stops at about 36,500, which leaves time for the network's waits.
+const max_paced_time = 87_600_000h
+
 // Simulates chat servers that place rooms by consistent hashing with a load ceiling. First the
 // rooms open. Then users chat while rooms close and open and servers join.
 data Options {
@@ -54,12 +57,20 @@ fn Options.churn(self) -> Mix {
     fail cli.invalid("rooms", "--messages must be 0 if no room opens")
   }
 
+  if @pace * (@rooms + opens + closes + @messages + @joins) > max_paced_time {
+    fail cli.invalid("rooms", "--pace times the number of steps is more than 87,600,000 hours")
+  }
+
   Mix { opens, posts: @messages, closes, joins: @joins }
+}
+
+spec fn step_count(options: Options, churn: Mix) -> Int {
+  options.rooms + churn.opens + churn.posts + churn.closes + churn.joins
 }
 
 // A Duration's arithmetic clamps at the end of its range, where the clock would silently stop.
 spec fn clock_can_count(options: Options, churn: Mix) -> Bool {
-  steps = options.rooms + churn.opens + churn.posts + churn.closes + churn.joins
+  steps = step_count(options, churn)
   (options.pace * steps).micros() == options.pace.micros() * steps
 }
 
@@ -106,8 +117,9 @@ fn main() -> u8 {
   // Apart from --help, the command succeeds only once both phases have been audited at rest.
   claim if result == 0 { cli.report called or Audit.check_at_rest.calls.size == 2 }
 
-  // No run starts whose steps would outlast the clock.
+  // No run starts whose steps would outlast the clock, or take over 10,000 years.
   claim before run(started, mix, _) { clock_can_count(started, mix) }
+  claim before run(started, mix, _) { started.pace * step_count(started, mix) <= 87_600_000h }
 
   options = cli.read<Options>("rooms") catch e { return cli.report(e) }
   churn = options.churn() catch e { return cli.report(e) }
