@@ -51,6 +51,10 @@ pub fn Server.handle(edit self, take message: ToServer, edit out: Output) {
   claim (@backlog is none) == old (@backlog is none or message is :welcome(_))
   claim if @backlog is not none { identical(@slots, old @slots) }
 
+  // A slot that changes hands keeps its step.
+  spec passed_step = old @step_changing_hands(message)
+  claim if passed_step is some(step) { newly_kept_slots_have(step, old @slots, @slots) }
+
   if edit @backlog is some(backlog) and message is not :welcome(_) {
     backlog.push(message)
     return
@@ -78,6 +82,13 @@ pub fn Server.handle(edit self, take message: ToServer, edit out: Output) {
       balances(old @account(out, item), copies_carried(old message, item), @account(out, item))
     }
 
+    invariant if passed_step is some(step) {
+      @parked.is_empty()
+        and newly_kept_slots_have(step, old @slots, @slots)
+        and (@has_no_unused_vacancy()
+          or (vacancy_step == step and @slots.load() + 1 == @slots.ceiling))
+    }
+
     out.events.push(:reserved(id))
     @recall(id, vacancy_step, edit out)
 
@@ -98,6 +109,20 @@ fn Server.step_of_slot_freed_by(self, message: ToServer) -> ChainStep {
 
 spec fn Server.has_no_unused_vacancy(self) -> Bool {
   @slots.hosted.size + @slots.incoming.size == @slots.ceiling or @slots.waiting.size == 0
+}
+
+// The step of the slot that's kept for a room, if the message says that the room won't be coming.
+// A server with a parked room is left out, since that room could take the slot and then close.
+spec fn Server.step_changing_hands(self, message: ToServer) -> ChainStep? {
+  :forget(id) | :recall(id, _) = message else return none
+  if @slots.hosted.has(id) or not @parked.is_empty() or not @has_no_unused_vacancy() { return none }
+  @slots.incoming.get(id)
+}
+
+spec fn newly_kept_slots_have(step: ChainStep, before: Slots, after: Slots) -> Bool {
+  every id: RoomId {
+    if after.incoming.has(id) and not before.incoming.has(id) { after.incoming.get(id) == step }
+  }
 }
 
 // The ceiling that limits the slots, or for a new server, the one that its backlog will give it.
@@ -236,6 +261,7 @@ fn Server.forget(edit self, id: RoomId, edit out: Output) {
 // Asks for a room that's beyond this server. It's asked for only once, so it comes back only once.
 fn Server.recall(edit self, id: RoomId, step: ChainStep, edit out: Output) {
   claim every item: Item { balances(old @account(out, item), 0, @account(out, item)) }
+  claim if old @parked.is_empty() { @parked.is_empty() and identical(@slots, old @slots) }
 
   if @parked.swap_remove(id) is some(parked) {
     @take_back(parked.room, edit out)
@@ -250,6 +276,15 @@ fn Server.give_up(edit self, id: RoomId, step: ChainStep, edit out: Output) {
   claim every item: Item { balances(old @account(out, item), 0, @account(out, item)) }
   claim if (old @slots.hosted).get(id) is some(room) {
     out.messages == old out.messages + [:to_server(@predecessor, :hand_back(room))]
+  }
+
+  // A slot that was kept for the room becomes a vacancy, and the other slots stay as they were.
+  claim if old (@parked.is_empty() and @slots.incoming.has(id) and not @slots.hosted.has(id)) {
+    @parked.is_empty()
+      and slots.changes_only(old @slots, @slots, id)
+      and not @slots.incoming.has(id)
+      and @slots.load() == old @slots.load() - 1
+      and @slots.waiting.size <= old @slots.waiting.size
   }
 
   is_beyond = @has_passed(id)

@@ -16,6 +16,11 @@ pub type Slots {
   claim every id: RoomId {
     if @hosted.get(id) is some(room) { room.id == id }
   }
+  // A room is in at most one of the maps.
+  claim every id: RoomId {
+    not (@hosted.has(id) and @incoming.has(id))
+      and not (@waiting.has(id) and (@hosted.has(id) or @incoming.has(id)))
+  }
 
 pub fn Slots.new(ceiling: Size) -> Slots { Slots { ceiling } }
 
@@ -48,6 +53,7 @@ pub fn Slots.admit(edit self, take room: Room) -> Room? {
 
 // Records a room that overflowed past this server's position before the server joined.
 pub fn Slots.remember(edit self, id: RoomId) {
+  require @load() == 0
   claim @waiting.has(id) and identical(@hosted, old @hosted)
   claim changes_only(old self, self, id)
 
@@ -69,7 +75,7 @@ pub fn Slots.reserve_vacancy(edit self, step: ChainStep) -> RoomId? {
     }
   }
 
-  claim if result is some(chosen) { not @waiting.has(chosen) }
+  claim if result is some(chosen) { not @waiting.has(chosen) and @load() == old @load() + 1 }
   claim identical(@hosted, old @hosted) and @ceiling == old @ceiling
 
   if @load() == @ceiling { return none }
