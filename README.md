@@ -76,9 +76,9 @@ audited as it runs.
   server that has joined has no free slot while that list has a room. That the list holds the rooms
   that overflowed past the server is only audited and tested. Rule 2 in NOTES.md says which rooms
   those are.
-- When a kept slot's room closes or is recalled nearer its home, the next room that the slot is kept
-  for gets the same step, provided that the server has no parked room. That case, a slot's first step,
-  and the step's way from the slot to the report are only tested.
+- If a server with no parked room hears that a kept slot's room has closed or is recalled nearer its
+  home, any room that it keeps the slot for in reply gets the same step. A server with a parked room,
+  a slot's first step, and the step's way from the slot to the report are only tested.
 - Whatever message a server handles, each room that it had, was sent or opened ends up exactly once
   in a slot, parked, in its backlog or in a message to a server. Every chat message that the room
   held, or that the server acknowledged, is there at its own index, and there are no others. Only a
