@@ -30,6 +30,7 @@ data Options {
   delay: Delay = 20ms,       // longest time that a packet takes
   seed: u64 = 1,             // the same seed gives the same run
   trace: Bool,               // also print each placement and move as it happens
+  csv: Bool = false,         // print just the last table of loads, as CSV
 }
 
 Options is cli.Cli
@@ -82,12 +83,22 @@ fn run(options: Options, churn: Mix, edit world: Simulation) {
 
   var users = Workload(options.seed, options.pace)
   users.play(Mix { opens: options.rooms }, edit world)
-  print_section(
-    "Loads once {options.rooms.with_noun("room", "rooms")} opened (# at home, + from elsewhere, . free)",
-    report.loads(world.cluster.servers),
-  )
+  if not options.csv {
+    print_section(
+      "Loads once {options.rooms.with_noun("room", "rooms")} opened (# at home, + from elsewhere, . free)",
+      report.loads(world.cluster.servers),
+    )
+  }
 
   users.play(churn, edit world)
+  if options.csv {
+    Console.print(report.loads_as_csv(world.cluster.servers))
+  } else {
+    print_results(churn, world)
+  }
+}
+
+fn print_results(churn: Mix, world: Simulation) {
   print_section(
     "Loads once {churn.opens.with_commas()} more opened, {churn.closes.with_commas()} closed"
       + " and {churn.joins.with_noun("server", "servers")} joined",

@@ -178,21 +178,50 @@ test "a new room that's parked and then accepted there has visited that server o
   })
 }
 
+fn expect_csv(arguments: Str, rows: Str) {
+  stdout = "server,natural,rooms,ceiling,passed_on\n{rows.replace(" ", "\n")}\n"
+  expect run_command("{arguments} --csv") == CommandResult { exit_code: 0, stdout }
+}
+
+test "--csv prints the last table alone, in plain digits" with scenarios {
+  (arguments, rows) = each(
+    (
+      "",
+      "2,9,10,13,0 5,0,0,13,0 7,14,12,12,2 6,13,12,12,3 4,22,13,13,12 9,4,12,12,4 3,0,4,13,0"
+        + " 10,32,12,12,20 8,2,12,12,10 1,4,13,13,1",
+    ),
+    ("--servers 1 --joins 0 --rooms 1000 --opens 0 --closes 0 --messages 0", "1,1000,1000,1250,0"),
+  )
+  with_tool(() => expect_csv(arguments, rows))
+}
+
+fn trace_in(output: Str) -> List<Str> { output.lines().filter(line => line.contains("s  server ")) }
+
+test "with --csv, the trace is the same, and comes first" with scenarios {
+  with_tool(() => {
+    arguments = "--servers 3 --rooms 6 --messages 5"
+    trace = trace_in(output_of("{arguments} --trace")).join("\n")
+    expect run_command("{arguments} --csv --trace").stdout
+      == "{trace}\n{run_command("{arguments} --csv").stdout}"
+  })
+}
+
 // The audit allows no slack, but this registry deals out plenty. Server 1 is every room's home.
-fn run_with_lax_registry(rooms: Size, opens: Size) -> u8 {
-  options = Options { servers: 2, rooms, opens, closes: 0, slack: 0, trace: false }
+fn run_with_lax_registry(rooms: Size, opens: Size, csv: Bool) -> u8 {
+  options = Options { servers: 2, rooms, opens, closes: 0, slack: 0, trace: false, csv }
   cluster = Cluster([at(1), at(2)], simulation.gateways, slack: 100)
   run_to_exit_code(options, Mix { opens }, Simulation.of(options.setup(), cluster))
 }
 
 test "a rule that's broken in either phase ends the command with 1, and is named" with scenarios {
-  (rooms, opens, tables) = each((2, 0, 0), (1, 1, 1))
-  scenarios.run(() => run_with_lax_registry(rooms, opens), autostart: false, () => {
+  (rooms, opens, csv, tables) = each((2, 0, false, 0), (1, 1, false, 1), (1, 1, true, 0))
+  scenarios.run(() => run_with_lax_registry(rooms, opens, csv), autostart: false, () => {
     result = run_command("")
     expect result.exit_code == 1
     expect result.stderr
       == "rooms: a rule was broken: server 1 has more than its share of the rooms\n"
     expect result.stdout.count("Loads once") == tables
     expect not result.stdout.contains("no broken rule")
+    if csv { expect result.stdout == "" }
   })
 }

@@ -14,9 +14,9 @@ const max_single_length = 4
 // ceiling.
 pub fn loads(servers: Map<ServerId, Server>) -> Text {
   ring = Ring(servers.keys())
-  var natural = Map.of(servers.keys(), id => (id, 0)), busiest = 0, top_ceiling = 0
+  natural = natural_loads(servers, ring)
+  var busiest = 0, top_ceiling = 0
   for _, server in servers {
-    for room in server.slots.hosted.keys() { natural[ring.home(room.position)] += 1 }
     busiest = max(busiest, server.slots.hosted.size)
     top_ceiling = max(top_ceiling, server.slots.ceiling)
   }
@@ -41,6 +41,28 @@ pub fn loads(servers: Map<ServerId, Server>) -> Text {
   unicode.format_table(rows, [:right; 6])
     + "The average load is {average.to_fixed(1)}, and the highest is {busiest.with_commas()}."
     + " With no ceiling it would be {unbounded.with_commas()}.\n"
+}
+
+// The same rows, for a script to read.
+pub fn loads_as_csv(servers: Map<ServerId, Server>) -> Text {
+  ring = Ring(servers.keys())
+  natural = natural_loads(servers, ring)
+  var csv = "server,natural,rooms,ceiling,passed_on"
+  for id in ring.servers() {
+    slots = servers[id].slots
+    csv += "\n{id.number},{natural[id]},{slots.hosted.size},{slots.ceiling},{slots.waiting.size}"
+  }
+
+  csv
+}
+
+fn natural_loads(servers: Map<ServerId, Server>, ring: Ring) -> Map<ServerId, Int> {
+  var natural = Map.of(servers.keys(), id => (id, 0))
+  for _, server in servers {
+    for room in server.slots.hosted.keys() { natural[ring.home(room.position)] += 1 }
+  }
+
+  natural
 }
 
 fn percent_of_circle(position: Position) -> Text {
