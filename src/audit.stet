@@ -78,6 +78,7 @@ fn Audit.check_event(edit self, node: Node, event: Event) {
     }
     :answered(answer) => @check_answer(answer)
     :new_ceiling(_) | :passed(_) | :reserved(_) | :unreserved(_) => {}  // in slot_audit.stet
+    :leaving(_) => {}
     :accepted(room) => {
       edit record = @rooms[room.id]
       if record.whereabouts != :traveling { fail Violation.room(room.id, :two_hosts) }

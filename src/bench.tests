@@ -30,6 +30,7 @@ pub fn Bench.send(edit self, server: Size, take message: ToServer) {
 
 pub fn Bench.settle(edit self) {
   while @in_flight.pop_front() is some(message) { _ = @deliver(message) }
+  @servers.retain((_, server) => not server.has_left())
 }
 
 fn Bench.deliver(edit self, message: Message) -> Output {
@@ -40,6 +41,7 @@ fn Bench.deliver(edit self, message: Message) -> Output {
   }
 
   var out = Output { node: message.recipient() }
+  if message is :to_registry(:gone(id)) { out.tell(id, :done) }
   if message is :to_server(id, body) { @servers[id].handle(body, edit out) }
   for next in out.messages { @in_flight.push_back(next) }
   for event in out.events { @stats.observe(event) }
@@ -67,6 +69,9 @@ pub fn Bench.join(edit self, number: Size, ceiling: Size) {
   @send(Ring(@servers.keys()).predecessor(at(number)).number, :make_way(at(number)))
   @send(number, :ceiling(ceiling))
 }
+
+// Starts a server's leave, and leaves it to `settle`.
+pub fn Bench.drain(edit self, number: Size) { @send(number, :drain(0)) }
 
 // The numbers of the rooms that each server hosts, going clockwise.
 pub fn Bench.layout(self) -> List<List<Size>> {

@@ -28,7 +28,7 @@ fn Labels.follow(edit self, event: Event) {
       @hosted -= 1
       @free.push(if departure is :recalled(step) { step + 1 } else { 1 })
     }
-    :submitted(_) | :answered(_) | :passed(_) | :appended(_, _) => {}
+    :submitted(_) | :answered(_) | :passed(_) | :appended(_, _) | :leaving(_) => {}
   }
 
   // Slots above the ceiling are gone, and those that a higher ceiling adds belong to step 1.

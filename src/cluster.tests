@@ -47,6 +47,7 @@ test "the registry tells just the servers whose ceilings change, in the order of
         :open(_) => rooms += 1
         :closed => rooms -= 1
         :join(_) => told.push(0)
+        :gone(_) => {}
       }
 
       // Deals the slots one at a time.

@@ -1,5 +1,5 @@
 // The node that users talk to. It sends each request to the room's home, as far as it knows. If it
-// hasn't yet heard of a new server, the servers put the request right.
+// hasn't yet heard of a join or a leave, the servers put the request right.
 import ./protocol { Output, Request, Search, ToGateway }
 import ./ring { Ring, ServerId }
 
@@ -20,5 +20,9 @@ pub fn Gateway.handle(edit self, message: ToGateway, edit out: Output) {
   match message {
     :answer(answer) => out.events.push(:answered(answer))
     :joined(server) => @ring.add(server)
+    :left(server) => {
+      @ring.remove(server)
+      out.tell(server, :done)
+    }
   }
 }

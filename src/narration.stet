@@ -16,6 +16,8 @@ fn deed(event: Event) -> Text? {
     :left(id, :closed) => "closes {id}"
     :left(id, :evicted) => "pushes {id} onward"
     :left(id, :recalled(step)) => "hands back {id}, as step {step} of a chain"
+    :leaving(:draining(_)) => "starts to drain"
+    :leaving(:gone) => "leaves"
     :submitted(_) | :answered(_) | :appended(_, _) => none
   }
 }

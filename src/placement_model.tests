@@ -6,7 +6,7 @@ const circle = 6
 
 type Spot = Int where 0 <= it < circle
 type Priority = Int where 1 <= it <= 3
-type Step = open(Spot, Priority) | close(which: u8) | raise(Spot) | lower(Spot)
+type Step = open(Spot, Priority) | close(which: u8) | raise(Spot) | lower(Spot) | leave(Spot)
 
 // A room has no host if every server is full.
 data ModelRoom { number: Size, spot: Spot, priority: Priority, host: Spot? = none }
@@ -75,10 +75,16 @@ fn take_step(edit model: Model, edit ring: Bench, number: Size, step: Step) {
       for extra in ranked[min(model.ceilings[server], ranked.size)..] { model.place(extra) }
       ring.send(server, :ceiling(model.ceilings[server]))
     }
+    :leave(server) => {
+      if model.ceilings.size == 1 or model.ceilings.swap_remove(server) is none { return }
+      ranked = model.rooms_on(server).sorted_by(room => (room.priority, room.number))
+      for pushed in ranked.reversed() { model.place(pushed) }
+      ring.drain(server)
+    }
   }
 }
 
-test "after each change, every room is where the model has it" (steps: [Step; 60]) {
+test "after each change, every room is where the model has it" (steps: [Step; 75]) {
   var model = Model { ceilings: Map.of_pairs([(2, 2)]) }, ring = Bench([2], 2)
   for number, step in steps {
     take_step(edit model, edit ring, number, step)

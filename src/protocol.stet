@@ -15,6 +15,8 @@ pub type Action = open | post(PostId) | close
 // A request that's looking for its room, with the number of servers that it has been sent to.
 pub data Search { request: Request, visits: Size = 1 }
 
+pub fn Search.onward(self) -> Search { Search { ..self, visits: @visits + 1 } }
+
 pub data Answer { search: Search, outcome: Outcome }
 
 // `posted` acknowledges a message, and has its index in the room's history.
@@ -44,6 +46,11 @@ pub type ToServer =
   | splice(newcomer: ServerId)
   | relay(newcomer: ServerId, Welcome)
   | welcome(Welcome)
+  | drain(gateways: Size)  // These five are the steps of a leave, in leaving.stet.
+  | bypass(successor: ServerId)
+  | unsplice(predecessor: ServerId)
+  | resume(leaver: ServerId)
+  | done
 
 // A new server's neighbors, and the rooms that have overflowed past its position.
 pub data Welcome {
@@ -56,9 +63,9 @@ pub data Welcome {
 // A move's place in its chain. Step 2 fills the vacancy that step 1 left, and so on.
 pub type ChainStep = Size
 
-pub type ToRegistry = open(Request) | closed | join(ServerId)
+pub type ToRegistry = open(Request) | closed | join(ServerId) | gone(ServerId)
 
-pub type ToGateway = answer(Answer) | joined(ServerId)
+pub type ToGateway = answer(Answer) | joined(ServerId) | left(ServerId)
 
 // What a node did, for the audit and the report. No node sees these.
 pub type Event =
@@ -71,8 +78,12 @@ pub type Event =
   | accepted(Room)
   | appended(RoomId, PostId)
   | left(RoomId, Departure)
+  | leaving(Milestone)
 
 pub type Departure = closed | evicted | recalled(ChainStep)
+
+// How far a server has got with leaving. `rooms` is how many it hosts as it starts to drain.
+pub type Milestone = draining(rooms: Size) | gone
 
 // All that comes of a node's handling one message.
 pub data Output { node: Node, messages: List<Message> = [], events: List<Event> = [] }

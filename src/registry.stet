@@ -36,6 +36,7 @@ pub fn Registry.handle(edit self, message: ToRegistry, edit out: Output) {
       @announce_ceilings(edit out)
       for gateway in 0..@gateways { out.messages.push(:to_gateway(gateway, :joined(server))) }
     }
+    :gone(server) => out.tell(server, :done)
   }
 }
 

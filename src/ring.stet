@@ -43,6 +43,12 @@ pub fn Ring.add(edit self, server: ServerId) {
   if @by_position.put(server.position, server) is not none { panic("two servers share a position") }
 }
 
+pub fn Ring.remove(edit self, server: ServerId) {
+  require @by_position.size > 1
+
+  if @by_position.remove(server.position) is none { panic("only a server in the ring leaves it") }
+}
+
 // Lists the servers clockwise from position 0.
 pub fn Ring.servers(self) -> List<ServerId> { @by_position.values() }
 

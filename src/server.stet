@@ -3,9 +3,9 @@
 // A room travels only between neighbors, and so does all news of it. As links keep their order, a
 // server always knows which rooms are beyond it: those that it passed on, and that haven't come
 // back or been reported closed. These memories form a trail from each room's home to its host.
-part custody, joining
+part custody, joining, leaving
 
-import ./protocol { Answer, ChainStep, Message, Outcome, Output, Search, ToServer, Welcome }
+import ./protocol { Answer, ChainStep, Message, Node, Outcome, Output, Search, ToServer, Welcome }
 import ./ring { Arc, ServerId }
 import ./room { PostId, Room, RoomId }
 import ./slots { Evicted, Slots }
@@ -19,6 +19,8 @@ pub type Server {
   promised: Set<RoomId> = Set(),  // The predecessor has asked for these, so they need no slot here.
   parked: Map<RoomId, Parked> = Map(),
   backlog: List<ToServer>? = none,  // Until a new server is welcomed, its messages wait here.
+  leave: Leave? = none,
+  hold: Hold? = none,  // while a neighbor is leaving
 }
   claim every id, held in @parked { held.room.id == id }
 
@@ -62,6 +64,7 @@ pub fn Server.handle(edit self, take message: ToServer, edit out: Output) {
 
   var vacancy_step = @step_of_slot_freed_by(message)
   match take message {
+    :search(search) if @is_out_of_circle() => out.tell(@successor, :search(search.onward()))
     :search(search) => @route(search, edit out)
     :overflow(room) => @place(room, edit out)
     :forget(id) => {
@@ -75,6 +78,11 @@ pub fn Server.handle(edit self, take message: ToServer, edit out: Output) {
     :splice(newcomer) => @splice(newcomer, edit out)
     :relay(newcomer, welcome) => out.tell(newcomer, :welcome(welcome))
     :welcome(welcome) => @start_serving(welcome, edit out)
+    :drain(gateways) => @drain(gateways, edit out)
+    :bypass(successor) => @bypass(successor, edit out)
+    :unsplice(predecessor) => @unsplice(predecessor, edit out)
+    :resume(leaver) => @resume(leaver, edit out)
+    :done => @count_reply()
   }
 
   while @slots.reserve_vacancy(vacancy_step) is some(id) {
@@ -95,6 +103,9 @@ pub fn Server.handle(edit self, take message: ToServer, edit out: Output) {
     // Any further vacancy is from a higher ceiling, or from a parked room that closed on arrival.
     vacancy_step = 1
   }
+
+  @go_on_leaving(edit out)
+  if edit @hold is some(hold) { hold.withhold(edit out) }
 }
 
 // A pull frees a slot for the next step of its chain, and a slot that was only kept keeps its step.
@@ -135,13 +146,15 @@ spec fn last_ceiling_in(messages: [ToServer]) -> Int {
   if latest is :ceiling(ceiling) { ceiling } else { last_ceiling_in(messages[..messages.size - 1]) }
 }
 
-// Returns true if the server has joined, and has no part in a move that's under way.
+// Returns true if the server has joined, and has no part in a move or a leave that's under way.
 pub fn Server.is_idle(self) -> Bool {
   @backlog is none
     and @slots.incoming.is_empty()
     and @recalled.is_empty()
     and @promised.is_empty()
     and @parked.is_empty()
+    and @leave is none
+    and @hold is none
 }
 
 fn Server.is_home_of(self, id: RoomId) -> Bool {
@@ -162,7 +175,7 @@ fn Server.route(edit self, search: Search, edit out: Output) {
   claim every item: Item { balances(old @account(out, item), 0, @account(out, item)) }
 
   id = search.request.room
-  onward = Search { ..search, visits: search.visits + 1 }
+  onward = search.onward()
   if @slots.hosted.has(id) {
     @serve(search, edit out)
   } else if edit @parked.get(id) is some(parked) {
@@ -259,6 +272,7 @@ fn Server.forget(edit self, id: RoomId, edit out: Output) {
 }
 
 // Asks for a room that's beyond this server. It's asked for only once, so it comes back only once.
+// One that's beyond the end of its lap is with a server that's leaving, and comes back unasked.
 fn Server.recall(edit self, id: RoomId, step: ChainStep, edit out: Output) {
   claim every item: Item { balances(old @account(out, item), 0, @account(out, item)) }
   claim if old @parked.is_empty() { @parked.is_empty() and identical(@slots, old @slots) }
@@ -266,7 +280,7 @@ fn Server.recall(edit self, id: RoomId, step: ChainStep, edit out: Output) {
   if @parked.swap_remove(id) is some(parked) {
     @take_back(parked.room, edit out)
     @route_all(parked.searches, edit out)
-  } else if @recalled.add(id) {
+  } else if @recalled.add(id) and not @ends_lap_of(id) {
     out.tell(@successor, :recall(id, step))
   }
 }

@@ -1,4 +1,5 @@
 import ./bench { Bench, at, search_for }
+import ./protocol { Action }
 
 fn room_at(position: u64, number: Size, priority: Size = 1) -> RoomId {
   RoomId { priority, number, position }
@@ -219,4 +220,55 @@ test "a parked room that closes as soon as it's accepted leaves a slot of step 1
   ring.ask(parked, :close)
   ring.ask(room_at(1, 1), :close)
   expect ring.layout() == [[2], [3], []] and pulls(ring) == [(2, 1), (3, 1)]
+}
+
+test "a draining server pushes its rooms onward, lowest-ranked first, and they displace none" {
+  var ring = with_rooms([1, 2, 3], 2, [
+    room_at(1, 1),
+    room_at(1, 2, priority: 2),
+    room_at(2, 3, priority: 3),
+  ])
+  ring.drain(1)
+  ring.settle()
+  expect ring.layout() == [[2, 3], [1]] and ring.stats.evictions == 2
+}
+
+test "the next server is home to the rooms of one that has left" {
+  var ring = with_rooms([1, 2, 3], 2, [room_at(2, 1)])
+  ring.ask(room_at(2, 1), :post(7))
+  ring.drain(2)
+  ring.settle()
+  for action in [Action.post(8), :close, :post(9)] { ring.ask(room_at(2, 1), action) }
+  expect outcomes(ring) == [(:posted(0), 1), (:posted(1), 1), (:closed, 1), (:no_such_room, 1)]
+}
+
+test "a room that had overflowed past a server that left still gets a vacancy before it" {
+  var ring = with_rooms([1, 2, 3, 4], 1, [room_at(1, 1), room_at(2, 2), room_at(1, 3)])
+  ring.drain(2)
+  ring.settle()
+  expect ring.layout() == [[1], [3], [2]]
+  ring.ask(room_at(1, 1), :close)
+  expect ring.layout() == [[3], [2], []]
+}
+
+test "a room that's parked on a server that leaves goes back one, with its requests" {
+  extra = room_at(1, 3)
+  var ring = with_rooms([1, 2], 1, [room_at(1, 1), room_at(2, 2), extra])
+  ring.ask(extra, :post(7))
+  ring.drain(2)
+  ring.settle()
+  expect ring.servers[at(1)].parked.size == 2 and ring.answers.is_empty()
+  ring.send(1, :ceiling(3))
+  ring.settle()
+  expect ring.layout() == [[1, 2, 3]] and ring.answers.map(reply => reply.outcome) == [:posted(0)]
+}
+
+test "a draining server gives up a kept slot, and passes on its room before it leaves" {
+  var ring = with_rooms([1, 2], 1, [room_at(1, 1), room_at(1, 2)])
+  ring.send(1, :ceiling(2))
+  ring.drain(1)
+  ring.send(2, :ceiling(2))
+  ring.settle()
+  expect ring.events.has(:unreserved(room_at(1, 2))) and ring.layout() == [[1, 2]]
+  expect ring.servers[at(2)].is_idle()
 }

@@ -62,7 +62,7 @@ fn Audit.check_server_step(edit self, server: ServerId, events: [Event]) {
 
 fn Audit.check_slot_event(edit self, server: ServerId, event: Event) {
   match event {
-    :submitted(_) | :answered(_) | :appended(_, _) => {}
+    :submitted(_) | :answered(_) | :appended(_, _) | :leaving(_) => {}
     :new_ceiling(ceiling) => @ledgers[server].ceiling = ceiling
     :passed(id) => {
       ledger = @ledgers[server]

@@ -58,7 +58,7 @@ pub fn Stats.observe(edit self, event: Event) {
     :answered(answer) => if answer.search.request.action is :post(_) { @count_post(answer) }
     :left(_, :recalled(step)) => @pulls.add(step)
     :left(_, :evicted) => @evictions += 1
-    :submitted(_) | :left(_, :closed) | :appended(_, _) => {}
+    :submitted(_) | :left(_, :closed) | :appended(_, _) | :leaving(_) => {}
     :new_ceiling(_) | :passed(_) | :reserved(_) | :unreserved(_) => {}
   }
 }
