@@ -52,16 +52,24 @@ pub fn Deal.ceiling(self, seat: Int) -> Size {
   if 0 <= seat < @servers { share(@slots, @servers, seat) } else { 0 }
 }
 
-// Lists the seats whose ceilings differ from an earlier deal's, without visiting the others.
-pub fn Deal.changes_since(self, before: Deal) -> List<Size> {
+// When a seat is vacated, the servers after it each move up by one.
+pub fn former_seat(seat: Size, vacated: Size?) -> Int {
+  if vacated is some(gap) and seat >= gap { seat + 1 } else { seat }
+}
+
+// Lists the seats whose servers had other ceilings in an earlier deal, without visiting the rest.
+pub fn Deal.changes_since(self, before: Deal, vacated: Size?) -> List<Size> {
   claim every seat: Size {
-    result.has(seat) == (seat < @servers and @ceiling(seat) != before.ceiling(seat))
+    result.has(seat)
+      == (seat < @servers and @ceiling(seat) != before.ceiling(former_seat(seat, vacated)))
   }
 
   var seats = List<Size>(), first: Size = 0
   while first < @servers {
-    end = min(@end_of_run(first), before.end_of_run(first))
-    if @ceiling(first) != before.ceiling(first) {
+    former = former_seat(first, vacated)
+    var end = min(@end_of_run(first), before.end_of_run(former) - (former - first))
+    if vacated is some(gap) and first < gap { end = min(end, gap) }
+    if @ceiling(first) != before.ceiling(former) {
       for seat in first..end { seats.push(seat) }
     }
 
@@ -72,7 +80,8 @@ pub fn Deal.changes_since(self, before: Deal) -> List<Size> {
 }
 
 // Seats have equal ceilings in three runs: those with an odd slot, the other servers, and the rest.
-fn Deal.end_of_run(self, first: Size) -> Int {
+fn Deal.end_of_run(self, first: Int) -> Int {
+  require 0 <= first < Int.max_value()
   claim result > first
   claim every seat in first..result { @ceiling(seat) == @ceiling(first) }
 

@@ -38,6 +38,18 @@ pub fn Cluster.start_server(edit self, id: ServerId) -> Output {
   Output { node: :server(id), messages: [:to_registry(:join(id))] }
 }
 
+// The request follows the server's `join` on the same link, so the registry knows of it by then.
+pub fn Cluster.ask_to_leave(self, id: ServerId) -> Output {
+  require @servers.has(id)
+
+  Output { node: :server(id), messages: [:to_registry(:leave(id))], events: [:leaving(:asked)] }
+}
+
+// Whatever the server still holds goes with it.
+pub fn Cluster.switch_off(edit self, id: ServerId) -> Server {
+  @servers.swap_remove(id) else panic("a server is switched off only once")
+}
+
 pub fn Cluster.deliver(edit self, take message: Message) -> Output {
   var out = Output { node: message.recipient() }
   match take message {

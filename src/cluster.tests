@@ -10,7 +10,9 @@ fn Cluster.settle(edit self, start: Output) {
   var in_flight = start.messages
   while not in_flight.is_empty() {
     next = in_flight.remove(0)
-    in_flight += @deliver(next).messages
+    out = @deliver(next)
+    in_flight += out.messages
+    if out.node is :server(id) and @servers[id].has_left() { _ = @switch_off(id) }
   }
 }
 
@@ -47,7 +49,7 @@ test "the registry tells just the servers whose ceilings change, in the order of
         :open(_) => rooms += 1
         :closed => rooms -= 1
         :join(_) => told.push(0)
-        :gone(_) => {}
+        :leave(_) | :present | :gone(_) => {}
       }
 
       // Deals the slots one at a time.
@@ -79,4 +81,57 @@ test "an answer goes to the gateway that asked" {
   var cluster = Cluster([at(1)], gateways: 2, slack: 0)
   search = cluster.submit(Request { ..request(1, 1, :close), gateway }).messages[0]
   expect cluster.deliver(search).messages.map(reply => reply.recipient()) == [:gateway(gateway)]
+}
+
+// Returns what the registry sent.
+fn Registry.hears(edit self, message: ToRegistry) -> List<Message> {
+  var out = Output { node: :registry }
+  @handle(message, edit out)
+  out.messages
+}
+
+test "when a server drains, just those whose ceilings change are told, and the older get odd slots" (
+  rooms: u8,
+  leavers: [u8; 7],
+) {
+  var staying = List.filled_by(8, seat => at(seat + 1)), told = Map<ServerId, Size>()
+  var registry = Registry(staying, gateways: 0, slack: 0)
+  for _ in 0..rooms {
+    for sent in registry.hears(:open(request(1, 1, :open))) {
+      if sent is :to_server(id, :ceiling(ceiling)) { told[id] = ceiling }
+    }
+  }
+
+  for which in leavers {
+    leaver = staying.remove(Int(which) % staying.size)
+    var hands = List.filled(staying.size, 0), expected = List<Message>()
+    for slot in 0..Int(rooms) { hands[slot % staying.size] += 1 }
+    for seat, id in staying {
+      ceiling = max(1, hands[seat])
+      if told.put(id, ceiling) != ceiling { expected.push(:to_server(id, :ceiling(ceiling))) }
+    }
+
+    expect registry.hears(:leave(leaver)) == expected + [:to_server(leaver, :drain(0))]
+    expect registry.hears(:gone(leaver)) == [:to_server(leaver, :done)]
+  }
+}
+
+test "a leave waits until another server has been welcomed, and a later join waits for the leave" {
+  var registry = Registry([at(1)], gateways: 1, slack: 0)
+  expect registry.hears(:leave(at(1))) == []
+  expect registry.hears(:join(at(2))).last_items(2)
+    == [:to_server(at(2), :roll_call), :to_gateway(0, :roll_call)]
+  expect registry.hears(:join(at(3))) == [] and registry.hears(:present) == []
+  expect registry.hears(:present) == [:to_server(at(1), :drain(1))]
+  expect registry.hears(:gone(at(1))).has(:to_server(at(2), :make_way(at(3))))
+}
+
+test "a gateway and the registry learn that a server has left" {
+  var cluster = Cluster([at(1), at(2)], gateways: 1, slack: 0)
+  cluster.settle(cluster.ask_to_leave(at(1)))
+  expect cluster.servers.keys() == [at(2)]
+  expect cluster.submit(request(1, 1, :close)).messages[0].recipient() == :server(at(2))
+
+  cluster.settle(cluster.submit(request(1, 1, :open)))
+  expect cluster.servers[at(2)].slots.hosted.size == 1
 }

@@ -24,5 +24,6 @@ pub fn Gateway.handle(edit self, message: ToGateway, edit out: Output) {
       @ring.remove(server)
       out.tell(server, :done)
     }
+    :roll_call => out.messages.push(:to_registry(:present))
   }
 }

@@ -1,5 +1,5 @@
 // How a server drains and goes from between its neighbors, without disturbing the order of their
-// messages. It relies on no join or other leave being under way.
+// messages. The registry sees to it that no join or other leave is under way.
 //
 // The server takes each step only once the last has been answered with `done`. Links keep their
 // order, so a node's last `done` shows that nothing is on its way between it and the server.

@@ -18,6 +18,6 @@ fn deed(event: Event) -> Text? {
     :left(id, :recalled(step)) => "hands back {id}, as step {step} of a chain"
     :leaving(:draining(_)) => "starts to drain"
     :leaving(:gone) => "leaves"
-    :submitted(_) | :answered(_) | :appended(_, _) => none
+    :submitted(_) | :answered(_) | :appended(_, _) | :leaving(:asked) => none
   }
 }

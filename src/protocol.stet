@@ -46,6 +46,7 @@ pub type ToServer =
   | splice(newcomer: ServerId)
   | relay(newcomer: ServerId, Welcome)
   | welcome(Welcome)
+  | roll_call  // from the registry, which gets `present` once the server has been welcomed
   | drain(gateways: Size)  // These five are the steps of a leave, in leaving.stet.
   | bypass(successor: ServerId)
   | unsplice(predecessor: ServerId)
@@ -63,9 +64,15 @@ pub data Welcome {
 // A move's place in its chain. Step 2 fills the vacancy that step 1 left, and so on.
 pub type ChainStep = Size
 
-pub type ToRegistry = open(Request) | closed | join(ServerId) | gone(ServerId)
+pub type ToRegistry =
+  | open(Request)
+  | closed
+  | join(ServerId)
+  | leave(ServerId)
+  | present
+  | gone(ServerId)
 
-pub type ToGateway = answer(Answer) | joined(ServerId) | left(ServerId)
+pub type ToGateway = answer(Answer) | joined(ServerId) | left(ServerId) | roll_call
 
 // What a node did, for the audit and the report. No node sees these.
 pub type Event =
@@ -83,7 +90,7 @@ pub type Event =
 pub type Departure = closed | evicted | recalled(ChainStep)
 
 // How far a server has got with leaving. `rooms` is how many it hosts as it starts to drain.
-pub type Milestone = draining(rooms: Size) | gone
+pub type Milestone = asked | draining(rooms: Size) | gone
 
 // All that comes of a node's handling one message.
 pub data Output { node: Node, messages: List<Message> = [], events: List<Event> = [] }

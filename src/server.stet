@@ -78,6 +78,7 @@ pub fn Server.handle(edit self, take message: ToServer, edit out: Output) {
     :splice(newcomer) => @splice(newcomer, edit out)
     :relay(newcomer, welcome) => out.tell(newcomer, :welcome(welcome))
     :welcome(welcome) => @start_serving(welcome, edit out)
+    :roll_call => out.messages.push(:to_registry(:present))
     :drain(gateways) => @drain(gateways, edit out)
     :bypass(successor) => @bypass(successor, edit out)
     :unsplice(predecessor) => @unsplice(predecessor, edit out)
