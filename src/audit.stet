@@ -1,5 +1,5 @@
 // Checks the rules that no one node can see, by watching all of them.
-part slot_audit
+part leave_audit, slot_audit
 
 import sorted { SortedSet }
 import ./ceiling { Slack }
@@ -28,8 +28,12 @@ pub table RoomProblem | words: Str {
 pub table ServerProblem | words: Str {
   over_ceiling          | "went beyond its ceiling"
   overloaded            | "has more than its share of the rooms"
-  unfinished            | "was left in the middle of a move or a join"
+  unfinished            | "was left in the middle of a move, a join or a leave"
   stale_room            | "keeps or remembers a room that it shouldn't"
+  unasked               | "started to drain without being asked"
+  last_to_serve         | "started to drain while no other server was ready to serve"
+  not_drained           | "had a slot while it drained, or left with a room or a request"
+  still_needed          | "had a message on its way as it left, or later"
 }
 
 pub Violation is Shown {
@@ -55,6 +59,9 @@ pub type Audit {
   ledgers: Map<ServerId, Ledger>,
   rooms: Map<RoomId, Record> = Map(),
   unanswered: Set<Request> = Set(),
+  asked: Set<ServerId> = Set(),     // These are still to leave.
+  draining: Set<ServerId> = Set(),  // the ones among them that have started
+  gone: Set<ServerId> = Set(),
 }
 
 pub fn Audit.new(servers: [ServerId]) -> Audit {
@@ -62,9 +69,15 @@ pub fn Audit.new(servers: [ServerId]) -> Audit {
 }
 
 pub fn Audit.observe(edit self, out: Output) {
+  if not @gone.is_empty() { @check_none_is_gone(out) }
   if out.events.is_empty() { return }
   if out.node is :server(server) {
-    @check_server_step(server, out.events)
+    // A server may be asked before it's welcomed, which is too soon for it to have a ledger.
+    if out.events is [:leaving(:asked)] {
+      @asked.add(server)
+    } else {
+      @check_server_step(server, out.events)
+    }
   } else {
     for event in out.events { @check_event(out.node, event) }
   }
@@ -77,8 +90,8 @@ fn Audit.check_event(edit self, node: Node, event: Event) {
       if request.action is :open { @rooms[request.room] = Record {} }
     }
     :answered(answer) => @check_answer(answer)
-    :new_ceiling(_) | :passed(_) | :reserved(_) | :unreserved(_) => {}  // in slot_audit.stet
-    :leaving(_) => {}
+    // in slot_audit.stet
+    :new_ceiling(_) | :passed(_) | :reserved(_) | :unreserved(_) | :leaving(_) => {}
     :accepted(room) => {
       edit record = @rooms[room.id]
       if record.whereabouts != :traveling { fail Violation.room(room.id, :two_hosts) }
@@ -118,6 +131,7 @@ fn Audit.check_answer(edit self, answer: Answer) {
 // Checks the servers' own state, once no message is on its way.
 pub fn Audit.check_at_rest(self, servers: Map<ServerId, Server>, slack: Slack) {
   if @unanswered.keys().first() is some(request) { fail Violation.room(request.room, :no_answer) }
+  if @asked.keys().first() is some(id) { fail Violation.server(id, :unfinished) }
   for id, server in servers {
     if not server.is_idle() { fail Violation.server(id, :unfinished) }
   }

@@ -305,16 +305,81 @@ fn Audit.expect_ledgers_up_to_date(self) {
   }
 }
 
-test "each ledger lists just the rooms that compete there" (seed: u64, steps: [Step; 24]) {
+test "each ledger lists just the rooms that compete there" (seed: u64, steps: [Step; 30]) {
   faults = Faults { loss: 20, duplicates: 0, partitions: 20, max_delay: 10ms }
   var world = Simulation(Setup { seed, servers: 2, slack: 0, faults })
   for step in steps {
     // The extra room keeps the servers full, and means that there's always one to close.
     world.start(:open)
+    if step is :leave and world.staying_servers() == 1 { world.start(:join) }
     world.start(step)
     for _ in 0..4 {
       world.run_for(5ms)
       world.audit.expect_ledgers_up_to_date()
     }
   }
+}
+
+const asked = Event.leaving(:asked)
+const drain: List<Event> = [:leaving(:draining(0)), :new_ceiling(0)]
+
+fn with_first_draining() -> Audit {
+  var audit = with_ceilings([1, 1])
+  audit.sees(1, [asked])
+  audit.sees(1, drain)
+  audit
+}
+
+test "the audit notices a server that drains unasked, or while no other is ready to serve" {
+  var audit = with_first_draining()
+  expect audit.sees(2, drain) fails Violation.server(at(2), :unasked)
+
+  // Server 3 hasn't been welcomed.
+  for number in [2, 3] { audit.sees(number, [asked]) }
+  expect audit.sees(2, drain) fails Violation.server(at(2), :last_to_serve)
+}
+
+test "the audit notices a draining server whose ceiling doesn't fall to 0, or doesn't stay there" {
+  var audit = with_ceilings([1, 1])
+  audit.sees(1, [asked])
+  if each(true, false) {
+    expect audit.sees(1, [:leaving(:draining(0))]) fails Violation.server(_, :not_drained)
+  } else {
+    audit.sees(1, drain)
+    expect audit.sees(1, [:new_ceiling(1)]) fails Violation.server(_, :not_drained)
+  }
+}
+
+test "the audit notices a server that leaves with a room or a request, or without draining" {
+  (is_draining, messages): (Bool, List<ToServer>) = each(
+    (false, []),
+    (true, [:ceiling(1), :overflow(Room(lobby))]),               // It's hosted.
+    (true, [:overflow(Room(RoomId { ..lobby, position: 2 }))]),  // It's parked.
+    (true, [:bypass(at(3)), :overflow(Room(lobby))]),            // It's held for a new neighbor.
+  )
+  var audit = if is_draining { with_first_draining() } else { with_ceilings([1, 1]) }
+  var bench = Bench([1, 2], 0)
+  for message in messages { bench.handle_muted(1, message) }
+  expect audit.check_switched_off(bench.servers[at(1)], is_quiet: true) fails Violation.server(
+    _, :not_drained,
+  )
+}
+
+test "the audit notices a message that's on its way as a server leaves, or is sent later" {
+  server = Bench([1, 2], 0).servers[at(1)]
+  var early = with_first_draining(), audit = with_first_draining()
+  expect early.check_switched_off(server, is_quiet: false) fails Violation.server(_, :still_needed)
+
+  audit.check_switched_off(server, is_quiet: true)
+  late = each(
+    Output { node: :gateway(0), messages: [:to_server(at(1), search_for(lobby, :close))] },
+    Output { node: :server(at(1)), messages: [:to_registry(:closed)] },
+  )
+  expect audit.observe(late) fails Violation.server(at(1), :still_needed)
+}
+
+test "at rest, the audit notices a server that was asked to leave and hasn't" {
+  var (audit, bench) = with_annex_displaced()
+  audit.sees(1, [asked])
+  expect audit.check_at_rest(bench.servers, 0) fails Violation.server(at(1), :unfinished)
 }

@@ -24,6 +24,11 @@ type Hold { neighbor: ServerId, messages: List<Message> = [] }
 
 pub fn Server.has_left(self) -> Bool { @leave?.stage == :gone }
 
+// Returns true if the server has no slot in use, and holds no room or request.
+pub fn Server.is_empty(self) -> Bool {
+  @slots.load() == 0 and @parked.is_empty() and @backlog is none and @hold is none
+}
+
 fn Server.is_out_of_circle(self) -> Bool {
   @leave is some(leave) and leave.stage is not :draining | :bypassing
 }

@@ -110,6 +110,12 @@ pub fn Link.push(edit self, take message: T) -> Size { @sender.push(message) }
 
 pub fn Link.pending(self, number: Size) -> read T? { @sender.pending(number) }
 
+pub fn Link.is_quiet(self) -> Bool {
+  claim result == (@next_due() == @sent().size)
+
+  @receiver.next == @sender.next
+}
+
 // Adds the messages whose turn has now come to `ready`.
 pub fn Link.receive(edit self, number: Size, take message: T, edit ready: Deque<T>) {
   proved require @sent().get(number) == message

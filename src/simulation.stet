@@ -26,7 +26,7 @@ pub data Setup {
   is_traced: Bool = false,
 }
 
-pub type Step = open | post | close | join
+pub type Step = open | post | close | join | leave
 
 pub type Simulation {
   pub readonly setup: Setup,
@@ -39,6 +39,8 @@ pub type Simulation {
   usable_rooms: List<RoomId> = [],
   rooms_opened: Size = 0,
   posts_sent: Size = 0,
+  servers_started: Size,
+  servers_asked: Size = 0,
 }
 
 pub fn Simulation.new(setup: Setup) -> Simulation {
@@ -51,6 +53,7 @@ pub fn Simulation.of(setup: Setup, take cluster: Cluster) -> Simulation {
   Simulation {
     setup,
     audit: Audit(cluster.servers.keys()),
+    servers_started: cluster.servers.size,
     cluster,
     transport: Transport(setup.faults, random.stream(setup.seed, 0)),
     rng: random.stream(setup.seed, 1),
@@ -65,7 +68,7 @@ fn server_id(seed: u64, number: Size) -> ServerId {
 }
 
 // Starts a step, which goes on as time passes. A post or a close needs a room that's open or
-// opening.
+// opening, and a leave needs two servers that have been started and not asked.
 pub fn Simulation.start(edit self, step: Step) {
   match step {
     :open => {
@@ -83,9 +86,18 @@ pub fn Simulation.start(edit self, step: Step) {
       index = @pick_usable_room()
       @submit(@usable_rooms.swap_remove(index), :close)
     }
-    :join => @absorb(@cluster.start_server(server_id(@setup.seed, @cluster.servers.size + 1)))
+    :join => {
+      @servers_started += 1
+      @absorb(@cluster.start_server(server_id(@setup.seed, @servers_started)))
+    }
+    :leave => {
+      @servers_asked += 1
+      @absorb(@cluster.ask_to_leave(server_id(@setup.seed, @servers_asked)))
+    }
   }
 }
+
+pub fn Simulation.staying_servers(self) -> Size { @servers_started - @servers_asked }
 
 pub fn Simulation.run_for(edit self, span: Duration) {
   claim if succeeds { Audit.observe never failed }
@@ -126,7 +138,9 @@ fn Simulation.deliver(edit self, take message: Message) {
 fn Simulation.absorb(edit self, take out: Output) {
   claim if succeeds { Audit.observe returned _ }
 
+  var has_left = false
   for event in out.events {
+    if event is :leaving(:gone) { has_left = true }
     if @setup.is_traced and narration.line(@transport.now, out.node, event) is some(line) {
       Console.print(line)
     }
@@ -139,4 +153,7 @@ fn Simulation.absorb(edit self, take out: Output) {
 
   @audit.observe(out)
   for message in take out.messages { @transport.send(out.node, message.recipient(), message) }
+  if has_left and out.node is :server(id) {
+    @audit.check_switched_off(@cluster.switch_off(id), @transport.is_quiet_at(out.node))
+  }
 }

@@ -22,6 +22,7 @@ fn play(setup: Setup, steps: [Step], pause: Pause) {
       open_rooms += 1
     }
 
+    if step is :leave and simulation.staying_servers() == 1 { simulation.start(:join) }
     simulation.start(step)
     if step is :open { open_rooms += 1 }
     if step is :close { open_rooms -= 1 }
@@ -33,18 +34,24 @@ fn play(setup: Setup, steps: [Step], pause: Pause) {
   expect simulation.cluster.servers.map((_, server) => server.slots.hosted.size).sum() == open_rooms
   expect counted.placements.total() == simulation.rooms_opened
   expect counted.acknowledged_posts + counted.refused_posts == steps.count(step => step is :post)
+
+  leaves = steps.count(step => step is :leave)
+  expect simulation.cluster.servers.keys().map(id => id.number).sorted()
+    == List.filled_by(simulation.servers_started - leaves, index => leaves + index + 1)
 }
 
 test "the rules hold whatever users and the network do" (
   seed: u64,
   servers: FewServers,
   odds: [Odds; 3],
-  steps: [Step; 60],
+  steps: [Step; 75],
   pause: Pause,
 ) {
   faults = Faults { loss: odds[0], duplicates: odds[1], partitions: odds[2], max_delay: 30ms }
   for slack in [0, 25] {
-    play(Setup { seed, servers, slack: u16(slack), faults }, steps, pause)
+    setup = Setup { seed, servers, slack: u16(slack), faults }
+    play(setup, steps, pause)
+    play(setup, steps.filter(step => step is not :leave), pause)
   }
 }
 
@@ -53,7 +60,7 @@ test "the rules hold on a network that loses almost everything" {
   faults = Faults { loss, duplicates: 99, partitions, max_delay: 30ms }
   play(
     Setup { seed: 1, servers: 2, slack: 0, faults },
-    [:open, :post, :join, :open, :close, :post],
+    [:open, :post, :join, :open, :close, :post, :leave],
     :brief,
   )
 }
@@ -102,7 +109,7 @@ fn Onlooker.watch(edit self, edit simulation: Simulation, deliveries: Int) {
     @see_visit(body)
     before = simulation.cluster.servers[server].slots.hosted.keys()
     simulation.deliver(message)
-    after = simulation.cluster.servers[server].slots.hosted.keys()
+    after = simulation.cluster.servers.get(server)?.slots.hosted.keys() else []
     is_close = body is :search(search) and search.request.action is :close
     if not is_close { @moves += before.count(id => not after.has(id)) }
     @ever_hosted.extend(after)
@@ -131,7 +138,7 @@ type FewDeliveries = Int where 0 <= it <= 8
 test "the searches and moves that are reported are the ones that an onlooker counts" (
   seed: u64,
   servers: FewServers,
-  steps: [(Step, FewDeliveries); 60],
+  steps: [(Step, FewDeliveries); 75],
 ) {
   faults = Faults { loss: 20, duplicates: 20, partitions: 20, max_delay: 30ms }
   var simulation = Simulation(Setup { seed, servers, slack: 0, faults })
@@ -140,6 +147,8 @@ test "the searches and moves that are reported are the ones that an onlooker cou
     // A step that had to wait for a room would deliver messages behind the onlooker's back.
     step = if drawn is :post | :close and simulation.usable_rooms.is_empty() {
       :open
+    } else if drawn is :leave and simulation.staying_servers() == 1 {
+      :join
     } else {
       drawn
     }
@@ -153,4 +162,24 @@ test "the searches and moves that are reported are the ones that an onlooker cou
   expect lengths_in(counted.placements) == onlooker.room_visits.values().sorted()
   expect lengths_in(counted.lookups) == onlooker.post_visits.values().sorted()
   expect counted.evictions + counted.pulls.total() == onlooker.moves
+}
+
+test "a run fails if a server leaves while a message is on its way to it or from it" {
+  var simulation = with_one_room()
+  simulation.start(:leave)
+  leaver = server_id(1, 1)
+  loop {
+    message = simulation.transport.next_delivery(none) else panic("the server leaves")
+    simulation.deliver(message)
+    if message is :to_registry(:gone(_)) { break }
+  }
+
+  last = simulation.transport.next_delivery(none) else panic("the registry replies")
+  if each(true, false) {
+    simulation.transport.send(:gateway(0), :server(leaver), :to_server(leaver, :done))
+  } else {
+    simulation.transport.send(:server(leaver), :registry, :to_registry(:closed))
+  }
+
+  expect simulation.deliver(last) fails audit.Violation.server(leaver, :still_needed)
 }

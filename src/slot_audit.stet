@@ -55,6 +55,10 @@ fn Audit.check_server_step(edit self, server: ServerId, events: [Event]) {
 
   ledger = @ledgers[server]
   if ledger.load() > ledger.ceiling { fail Violation.server(server, :over_ceiling) }
+  if not @draining.is_empty() and @draining.has(server) and ledger.ceiling > 0 {
+    fail Violation.server(server, :not_drained)
+  }
+
   if ledger.load() < ledger.ceiling and ledger.rivals.first() is some(id) {
     fail Violation.room(id, :not_pulled_home)
   }
@@ -62,7 +66,8 @@ fn Audit.check_server_step(edit self, server: ServerId, events: [Event]) {
 
 fn Audit.check_slot_event(edit self, server: ServerId, event: Event) {
   match event {
-    :submitted(_) | :answered(_) | :appended(_, _) | :leaving(_) => {}
+    :submitted(_) | :answered(_) | :appended(_, _) | :leaving(:asked | :gone) => {}
+    :leaving(:draining(_)) => @check_drain(server)
     :new_ceiling(ceiling) => @ledgers[server].ceiling = ceiling
     :passed(id) => {
       ledger = @ledgers[server]

@@ -81,6 +81,15 @@ pub fn Transport.next_delivery(edit self, deadline: Duration?) -> Message? {
   @ready.pop_front()
 }
 
+// Returns true if every message to or from the node that got the last delivery has been delivered.
+// It looks through all that's scheduled, which is about the packets of one round trip.
+pub fn Transport.is_quiet_at(self, node: Node) -> Bool {
+  @ready.is_empty() and @wires.agenda.unordered().all(item => {
+    Label { from, to, .. } = item.label
+    (from != node and to != node) or @links[(from, to)].is_quiet()
+  })
+}
+
 fn Transport.perform_next(edit self) {
   claim every ends: (Node, Node) { @sent(ends) == old @sent(ends) }
 

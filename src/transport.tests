@@ -25,3 +25,17 @@ test "a flawless network carries a message and its confirmation, and nothing els
   expect transport.next_delivery(none) is none
   expect transport.packet_counts() == PacketCounts { sent: 2 }
 }
+
+test "a node is quiet just when all its messages have been delivered, whatever packets remain" (
+  seed: Int,
+) {
+  var transport = Transport.new<Char, (Char, Char)>(stormy, random.new(seed))
+  var undelivered: List<(Char, Char)> = [('a', 'b'), ('a', 'b'), ('b', 'c'), ('c', 'a'), ('c', 'd')]
+  for ends in undelivered { transport.send(ends.0, ends.1, ends) }
+  while transport.next_delivery(none) is some(ends) {
+    _ = undelivered.remove(undelivered.find(ends) else panic("it's delivered once"))
+    node = ends.1
+    expect transport.is_quiet_at(node)
+      == undelivered.all(((from, to)) => from != node and to != node)
+  }
+}

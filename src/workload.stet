@@ -66,5 +66,5 @@ test "a mix that closes every room is drawn in full, and never uses a room that 
     steps.push(step)
   }
 
-  expect Step.all.map(kind => steps.count(step => step == kind)) == [3, 4, 3, 1]
+  expect Step.all.map(kind => steps.count(step => step == kind)) == [3, 4, 3, 1, 0]
 }
