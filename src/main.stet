@@ -14,12 +14,13 @@ type Pace = Duration where 0s <= it <= 1h, "must be from 0s to 1h"
 const max_paced_time = 87_600_000h
 
 // Simulates chat servers that place rooms by consistent hashing with a load ceiling. First the
-// rooms open. Then users chat while rooms close and open and servers join.
+// rooms open. Then users chat while rooms close and open and servers join and leave.
 data Options {
   servers: ServerCount = 8,  // servers at the start
   rooms: Size = 100,         // rooms that open at the start
   messages: Size = 1000,     // chat messages that are sent later
   joins: Size = 2,           // servers that join later
+  leaves: Size = 0,          // servers that drain and leave later, oldest first
   opens: Size?,              // rooms that open later (default: half of --rooms)
   closes: Size?,             // rooms that close later (default: half of --rooms)
   slack: Slack = 25,         // spare slots, as a percentage of the open rooms
@@ -58,15 +59,19 @@ fn Options.churn(self) -> Mix {
     fail cli.invalid("rooms", "--messages must be 0 if no room opens")
   }
 
-  if @pace * (@rooms + opens + closes + @messages + @joins) > max_paced_time {
+  if @leaves - @joins >= @servers {
+    fail cli.invalid("rooms", "--leaves must be less than --servers and --joins together")
+  }
+
+  if @pace * (@rooms + opens + closes + @messages + @joins + @leaves) > max_paced_time {
     fail cli.invalid("rooms", "--pace times the number of steps is more than 87,600,000 hours")
   }
 
-  Mix { opens, posts: @messages, closes, joins: @joins }
+  Mix { opens, posts: @messages, closes, joins: @joins, leaves: @leaves }
 }
 
 spec fn step_count(options: Options, churn: Mix) -> Int {
-  options.rooms + churn.opens + churn.posts + churn.closes + churn.joins
+  options.rooms + churn.opens + churn.posts + churn.closes + churn.joins + churn.leaves
 }
 
 // A Duration's arithmetic clamps at the end of its range, where the clock would silently stop.
@@ -99,13 +104,18 @@ fn run(options: Options, churn: Mix, edit world: Simulation) {
 }
 
 fn print_results(churn: Mix, world: Simulation) {
-  print_section(
-    "Loads once {churn.opens.with_commas()} more opened, {churn.closes.with_commas()} closed"
-      + " and {churn.joins.with_noun("server", "servers")} joined",
-    report.loads(world.cluster.servers),
-  )
+  rooms = "{churn.opens.with_commas()} more opened, {churn.closes.with_commas()} closed"
+  joins = "{churn.joins.with_noun("server", "servers")} joined"
+  title = if churn.leaves == 0 {
+    "Loads once {rooms} and {joins}"
+  } else {
+    "Loads once {rooms}, {joins} and {churn.leaves.with_commas()} left"
+  }
+
+  print_section(title, report.loads(world.cluster.servers))
   print_section("Search lengths", report.searches(world.stats))
   print_section("Moves", report.moves(world.stats))
+  if churn.leaves > 0 { print_section("Drains", report.drains(world.stats)) }
   print_section(
     "Traffic in {world.transport.now.float_seconds().to_fixed(1)} simulated seconds",
     report.traffic(world.stats, world.transport.packet_counts()),

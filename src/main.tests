@@ -55,6 +55,8 @@ test "runs at the edges of the options" with scenarios {
     "--servers 1 --joins 40 --slack 0 --pace 0s",
     "--slack 65535 --delay 1h --pace 1h --seed 18446744073709551615",
     "--delay 1ms",
+    "--rooms 0 --messages 0 --leaves 9",
+    "--servers 1 --joins 20 --leaves 20 --rooms 20 --messages 50 --slack 0 --pace 0s",
   )
   with_tool(() => { _ = output_of(arguments) })
 }
@@ -66,6 +68,10 @@ test "impossible options are refused" with scenarios {
     ("--delay 0s", "--delay: must be from 1ms to 1h"),
     ("--rooms 2 --opens 1 --closes 4", "--closes is more than --rooms and --opens together"),
     ("--rooms 0", "--messages must be 0 if no room opens"),
+    (
+      "--servers 3 --joins 2 --leaves 5",
+      "--leaves must be less than --servers and --joins together",
+    ),
   )
   with_tool(() => {
     expect run_command(arguments)
@@ -78,6 +84,7 @@ test "a run whose steps would take over 10,000 years is refused" with scenarios 
   arguments = each(
     "--messages 400000000 --pace 1h",
     "--messages 87599799 --pace 1h",
+    "--messages 87599798 --leaves 1 --pace 1h",
     "--rooms 43799500 --pace 1h --trace",
     "--rooms {most} --opens {most} --closes {most} --messages {most} --joins {most} --pace 1h",
   )
@@ -99,6 +106,7 @@ test "steps that take exactly 10,000 years are allowed, and one more of any kind
     Options { ..longest, closes: 51 },
     Options { ..longest, messages: messages + 1 },
     Options { ..longest, joins: 3 },
+    Options { ..longest, leaves: 1 },
   ] {
     expect longer.churn() fails _
   }
@@ -186,13 +194,84 @@ fn expect_csv(arguments: Str, rows: Str) {
 test "--csv prints the last table alone, in plain digits" with scenarios {
   (arguments, rows) = each(
     (
-      "",
+      "--leaves 0",
       "2,9,10,13,0 5,0,0,13,0 7,14,12,12,2 6,13,12,12,3 4,22,13,13,12 9,4,12,12,4 3,0,4,13,0"
         + " 10,32,12,12,20 8,2,12,12,10 1,4,13,13,1",
     ),
     ("--servers 1 --joins 0 --rooms 1000 --opens 0 --closes 0 --messages 0", "1,1000,1000,1250,0"),
   )
   with_tool(() => expect_csv(arguments, rows))
+}
+
+test "the last table has just the servers that stay, with the slots dealt among them"
+    with scenarios {
+  (arguments, rows) = each(
+    (
+      "--servers 4 --rooms 13 --opens 0 --joins 0 --leaves 1 --messages 50 --seed 3",
+      "4,7,5,5,2 3,1,3,6,0 2,5,5,6,0",
+    ),
+    (
+      "--servers 8 --rooms 96 --opens 0 --joins 8 --leaves 8",
+      "14,4,4,15,0 11,26,15,15,11 15,6,15,15,2 9,20,15,15,7 16,26,15,15,18 13,1,15,15,4"
+        + " 10,0,4,15,0 12,13,13,15,0",
+    ),
+    (
+      "--servers 6 --rooms 1200 --opens 30 --joins 0 --leaves 5 --pace 0s --loss 40"
+        + " --partitions 40 --seed 7",
+      "6,1230,1230,1538,0",
+    ),
+    (
+      "--servers 1 --rooms 8 --opens 0 --joins 4 --leaves 3 --messages 40 --pace 0s --seed 5",
+      "5,5,5,5,0 4,3,3,5,0",
+    ),
+    (
+      "--servers 20 --rooms 600 --opens 200 --joins 4 --leaves 12 --messages 2000 --slack 5"
+        + " --pace 1ms --duplicates 30 --seed 11",
+      "23,46,70,70,82 13,12,70,70,24 22,122,70,70,76 15,14,70,70,20 19,76,70,70,26"
+        + " 17,86,70,70,42 14,35,70,70,7 24,111,70,70,48 16,2,50,70,0 18,50,50,70,0"
+        + " 20,183,70,70,113 21,63,70,70,106",
+    ),
+  )
+  with_tool(() => expect_csv("{arguments} --closes 0", rows))
+}
+
+// Each message takes 1ms. One reaches the registry, one starts the drain, and five round trips
+// follow.
+test "the trace and the report show a drain" with scenarios {
+  with_tool(() => {
+    output = output_of(
+      "--servers 2 --rooms 4 --opens 0 --closes 0 --joins 0 --leaves 1 --messages 0 --pace 0s"
+        + " --loss 0 --duplicates 0 --partitions 0 --delay 1ms --trace"
+    )
+    drain = """
+         0.007s  server 1 starts to drain
+         0.007s  server 1 has a ceiling of 0
+         0.007s  server 1 pushes room 2 (priority 3) onward
+         0.007s  server 1 pushes room 4 (priority 1) onward
+         0.007s  server 1 pushes room 1 (priority 1) onward
+         0.007s  server 2 has a ceiling of 5
+         0.008s  server 2 accepts room 2 (priority 3) with 0 messages
+         0.008s  server 2 accepts room 4 (priority 1) with 0 messages
+         0.008s  server 2 accepts room 1 (priority 1) with 0 messages
+         0.017s  server 1 leaves
+      Loads once 0 more opened, 0 closed, 0 servers joined and 1 left
+      server  position  natural  rooms  ceiling  passed on
+           2      0.6%        4      4        5          0  ####.
+      The average load is 4.0, and the highest is 4. With no ceiling it would be 4.
+      """
+    cost = """
+      pushed onward by a lower ceiling  3
+      pulled toward home                0
+      longest chain of pulls            0
+
+      Drains
+      server  rooms  seconds
+           1      3    0.012
+
+      Traffic in
+      """
+    expect output.contains(drain) and output.contains(cost)
+  })
 }
 
 fn trace_in(output: Str) -> List<Str> { output.lines().filter(line => line.contains("s  server ")) }

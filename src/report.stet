@@ -98,6 +98,18 @@ pub fn moves(stats: Stats) -> Text {
   "{totals}\n{unicode.format_table(rows, [:right; 2])}"
 }
 
+// Servers are asked to leave in order of number, so that's the order of the rows.
+pub fn drains(stats: Stats) -> Text {
+  var rows: List<List<Text>> = [["server", "rooms", "seconds"]]
+  for id, drain in stats.drains {
+    left_at = drain.left_at else panic("every leave has finished")
+    seconds = (left_at - drain.asked_at).float_seconds()
+    rows.push(["{id.number}", drain.rooms.with_commas(), seconds.to_fixed(3)])
+  }
+
+  unicode.format_table(rows, [:right; 3])
+}
+
 pub fn traffic(stats: Stats, packets: PacketCounts) -> Text {
   counts_table([
     ("messages acknowledged", stats.acknowledged_posts),

@@ -140,12 +140,16 @@ fn Simulation.absorb(edit self, take out: Output) {
 
   var has_left = false
   for event in out.events {
-    if event is :leaving(:gone) { has_left = true }
     if @setup.is_traced and narration.line(@transport.now, out.node, event) is some(line) {
       Console.print(line)
     }
 
     @stats.observe(event)
+    if event is :leaving(milestone) and out.node is :server(id) {
+      @stats.observe_leave(@transport.now, id, milestone)
+      has_left = milestone is :gone
+    }
+
     if event is :answered(answer) and answer.outcome is :opened {
       @usable_rooms.push(answer.search.request.room)
     }

@@ -1,5 +1,6 @@
-// Counts searches and moves, for the report.
-import ./protocol { Answer, Event, Message }
+// Counts searches, moves and drains, for the report.
+import ./protocol { Answer, Event, Message, Milestone }
+import ./ring { ServerId }
 import ./room { RoomId }
 
 // How often each length occurred. `counts[0]` is for length 1, and the last count isn't zero.
@@ -28,6 +29,9 @@ pub fn Histogram.mean(self) -> F64? {
   F64(sum) / F64(@total())
 }
 
+// `rooms` is how many the server hosted as it started to drain.
+pub data Drain { asked_at: Duration, rooms: Size = 0, left_at: Duration? = none }
+
 // A search's length is the number of its visits to servers. A move is counted as a room leaves.
 pub type Stats {
   pub readonly placements: Histogram = Histogram {},
@@ -36,7 +40,8 @@ pub type Stats {
   pub readonly evictions: Size = 0,
   pub readonly acknowledged_posts: Size = 0,
   pub readonly refused_posts: Size = 0,
-  unplaced: Map<RoomId, Size> = Map(),  // new rooms, and their visits so far
+  pub readonly drains: Map<ServerId, Drain> = Map(),  // in the order that the servers were asked
+  unplaced: Map<RoomId, Size> = Map(),                // new rooms, and their visits so far
 }
 
 pub fn Stats.new() -> Stats { Stats {} }
@@ -60,6 +65,14 @@ pub fn Stats.observe(edit self, event: Event) {
     :left(_, :evicted) => @evictions += 1
     :submitted(_) | :left(_, :closed) | :appended(_, _) | :leaving(_) => {}
     :new_ceiling(_) | :passed(_) | :reserved(_) | :unreserved(_) => {}
+  }
+}
+
+pub fn Stats.observe_leave(edit self, now: Duration, server: ServerId, milestone: Milestone) {
+  match milestone {
+    :asked => @drains[server] = Drain { asked_at: now }
+    :draining(rooms) => @drains[server].rooms = rooms
+    :gone => @drains[server].left_at = now
   }
 }
 

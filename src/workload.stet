@@ -1,11 +1,17 @@
 // What happens during a run. First the rooms open. Then, in a random mix, users chat, rooms open
-// and close, and servers join.
+// and close, and servers join and leave.
 import random
 import ./audit { Audit }
 import ./simulation { Simulation, Step }
 
 // The steps of a phase that are still to come.
-pub data Mix { opens: Size = 0, posts: Size = 0, closes: Size = 0, joins: Size = 0 }
+pub data Mix {
+  opens: Size = 0,
+  posts: Size = 0,
+  closes: Size = 0,
+  joins: Size = 0,
+  leaves: Size = 0,
+}
 
 pub type Workload { pace: Duration, rng: random.Rng, open_rooms: Size = 0 }
 
@@ -17,11 +23,13 @@ pub fn Workload.new(seed: u64, pace: Duration) -> Workload {
 pub fn Workload.play(edit self, mix: Mix, edit simulation: Simulation) {
   require mix.closes <= @open_rooms + mix.opens
   require mix.posts == 0 or @open_rooms + mix.opens > 0
+  require mix.leaves < simulation.staying_servers() + mix.joins
   claim if succeeds { Audit.observe never failed }
 
   var left = mix
   while left != Mix {} {
-    simulation.start(@draw(edit left))
+    step = @draw(edit left, simulation.staying_servers())
+    simulation.start(step)
     simulation.run_for(@pace)
   }
 
@@ -29,12 +37,13 @@ pub fn Workload.play(edit self, mix: Mix, edit simulation: Simulation) {
 }
 
 // Takes a random step out of the mix, among those that can be taken now.
-fn Workload.draw(edit self, edit mix: Mix) -> Step {
+fn Workload.draw(edit self, edit mix: Mix, staying_servers: Size) -> Step {
   is_last_room_needed = @open_rooms == 1 and mix.opens == 0 and mix.posts > 0
   posts = if @open_rooms == 0 { 0 } else { mix.posts }
   closes = if @open_rooms == 0 or is_last_room_needed { 0 } else { mix.closes }
+  leaves = if staying_servers < 2 { 0 } else { mix.leaves }
 
-  ticket = @rng.below(mix.opens + posts + closes + mix.joins)
+  ticket = @rng.below(mix.opens + posts + closes + mix.joins + leaves)
   if ticket < mix.opens {
     mix.opens -= 1
     @open_rooms += 1
@@ -46,9 +55,12 @@ fn Workload.draw(edit self, edit mix: Mix) -> Step {
     mix.closes -= 1
     @open_rooms -= 1
     :close
-  } else {
+  } else if ticket < mix.opens + posts + closes + mix.joins {
     mix.joins -= 1
     :join
+  } else {
+    mix.leaves -= 1
+    :leave
   }
 }
 
@@ -58,7 +70,7 @@ test "a mix that closes every room is drawn in full, and never uses a room that 
   var workload = Workload(seed, 0s), mix = Mix { opens: 3, posts: 4, closes: 3, joins: 1 }
   var steps = List<Step>()
   while mix != Mix {} {
-    step = workload.draw(edit mix)
+    step = workload.draw(edit mix, staying_servers: 1)
     if step is :post | :close {
       expect steps.count(past => past is :open) > steps.count(past => past is :close)
     }
@@ -67,4 +79,14 @@ test "a mix that closes every room is drawn in full, and never uses a room that 
   }
 
   expect Step.all.map(kind => steps.count(step => step == kind)) == [3, 4, 3, 1, 0]
+}
+
+test "a leave is drawn only while another server stays" (seed: u64) {
+  var workload = Workload(seed, 0s), mix = Mix { joins: 4, leaves: 5 }, staying = 2
+  while mix != Mix {} {
+    staying += if workload.draw(edit mix, staying) is :join { 1 } else { -1 }
+    expect staying >= 1
+  }
+
+  expect staying == 1
 }
