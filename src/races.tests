@@ -31,6 +31,10 @@ fn index_of(node: Node) -> u8 { u8(nodes.find(node) else panic("every node is li
 fn World.absorb(edit self, out: Output) {
   @audit.observe(out)
   for message in out.messages { @in_flight.push(InFlight { from: out.node, message }) }
+  if out.events.has(:leaving(:gone)) and out.node is :server(id) {
+    is_quiet = @in_flight.all(sent => sent.from != out.node and sent.message.recipient() != out.node)
+    @audit.check_switched_off(@cluster.switch_off(id), is_quiet)
+  }
 }
 
 fn World.deliver(edit self, index: Size) {
@@ -59,7 +63,7 @@ fn explore(world: World, heard: Heard, edit seen: Set<Heard>) {
   }
 }
 
-type Stimulus = ask(room: Size, Action) | join(server: Size)
+type Stimulus = ask(room: Size, Action) | join(server: Size) | leave(server: Size)
 
 // Every room's home is server 1.
 fn World.start(edit self, stimulus: Stimulus, low_priority: [Size]) {
@@ -70,6 +74,7 @@ fn World.start(edit self, stimulus: Stimulus, low_priority: [Size]) {
       action,
     })
     :join(number) => @cluster.start_server(at(number))
+    :leave(number) => @cluster.ask_to_leave(at(number))
   })
 }
 
@@ -131,4 +136,26 @@ test "a new server and an old one have vacancies for the same rooms" {
 
 test "a better room overflows past a server that's joining" {
   race([1, 3], [:join(2), :ask(3, :open), :ask(4, :open)], low_priority: [2, 3])
+}
+
+// In the races below, a server leaves.
+
+test "a message races with the leave of its room's home, or of its host" {
+  race([1, 3], [:leave(each(1, 3)), :ask(2, :post(1))])
+}
+
+test "a room opens while one of two servers leaves" {
+  race([1, 3], [:leave(each(1, 3)), :ask(3, :open)])
+}
+
+test "a room is recalled past a server that's leaving" {
+  race([1, 3, 5], [:leave(3), :ask(1, :close)])
+}
+
+test "two neighbors leave" { race([1, 3, 5], [:leave(1), :leave(3)]) }
+
+test "a lone server is replaced" { race([3], [:join(each(2, 4)), :leave(3), :ask(1, :post(1))]) }
+
+test "a server is asked to leave before its join has finished" {
+  race([1], [:join(2), :leave(2), :ask(2, :open)])
 }
