@@ -33,8 +33,8 @@ None.
 - Servers don't crash. One that's cut off keeps its state meanwhile.
 - A leave asks the lowest-numbered server that hasn't been asked yet, and is drawn only while at least
   two servers have been started and not asked. Numbers are never reused.
-- Servers leave one at a time, in the order that the registry hears from them, which may not be the
-  order of their numbers. Until its turn, a server keeps its share of the slots and takes new rooms.
+- Servers leave one at a time. Each turn goes to the lowest-numbered server whose request has reached
+  the registry. Until its turn, a server keeps its share of the slots and takes new rooms.
 - A leave waits for the joins that the registry has admitted. A join that the registry hears of
   during a leave's turn waits for that one leave.
 - A drain is a ceiling that falls to 0. The slots are dealt again among the other servers, and its

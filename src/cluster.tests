@@ -126,6 +126,12 @@ test "a leave waits until another server has been welcomed, and a later join wai
   expect registry.hears(:gone(at(1))).has(:to_server(at(2), :make_way(at(3))))
 }
 
+test "of the servers that are waiting to leave, the lowest-numbered goes first" {
+  var registry = Registry([1, 2, 3, 4].map(at), gateways: 0, slack: 0)
+  for number in [3, 2, 1] { _ = registry.hears(:leave(at(number))) }
+  expect registry.hears(:gone(at(3))).has(:to_server(at(1), :drain(0)))
+}
+
 test "a gateway and the registry learn that a server has left" {
   var cluster = Cluster([at(1), at(2)], gateways: 1, slack: 0)
   cluster.settle(cluster.ask_to_leave(at(1)))

@@ -32,7 +32,8 @@ fn World.absorb(edit self, out: Output) {
   @audit.observe(out)
   for message in out.messages { @in_flight.push(InFlight { from: out.node, message }) }
   if out.events.has(:leaving(:gone)) and out.node is :server(id) {
-    is_quiet = @in_flight.all(sent => sent.from != out.node and sent.message.recipient() != out.node)
+    is_quiet =
+      @in_flight.all(sent => sent.from != out.node and sent.message.recipient() != out.node)
     @audit.check_switched_off(@cluster.switch_off(id), is_quiet)
   }
 }

@@ -11,8 +11,8 @@ pub type Registry {
   slack: Slack,
   open_rooms: Size = 0,
   announced: Deal = Deal { slots: 0, servers: 0 },
-  newcomers: Size = 0,                 // The last this many seats were taken since a roll call.
-  leavers: Deque<ServerId> = Deque(),  // These are waiting for their turns.
+  newcomers: Size = 0,               // The last this many seats were taken since a roll call.
+  leavers: Heap<ServerId> = Heap(),  // These are waiting for their turns.
   turn: Turn? = none,
 }
 
@@ -42,7 +42,7 @@ pub fn Registry.handle(edit self, message: ToRegistry, edit out: Output) {
     } else {
       @admit(server, edit out)
     }
-    :leave(server) => @leavers.push_back(server)
+    :leave(server) => @leavers.push(server, leaves_before)
     :present => {
       edit turn = @turn else panic("a roll is called only in a turn")
       turn.absent -= 1
@@ -55,10 +55,12 @@ pub fn Registry.handle(edit self, message: ToRegistry, edit out: Output) {
     }
   }
 
-  if @turn is none and @seats.size > 1 and @leavers.pop_front() is some(leaver) {
+  if @turn is none and @seats.size > 1 and @leavers.pop(leaves_before) is some(leaver) {
     @begin_turn(leaver, edit out)
   }
 }
+
+fn leaves_before(a: ServerId, b: ServerId) -> Bool { a.number < b.number }
 
 fn Registry.admit(edit self, server: ServerId, edit out: Output) {
   @ring.add(server)
@@ -83,7 +85,7 @@ fn Registry.begin_turn(edit self, leaver: ServerId, edit out: Output) {
 }
 
 fn Registry.drain(edit self, leaver: ServerId, edit out: Output) {
-  // The oldest servers leave first, so this seat is near the front.
+  // The oldest servers leave first, so this seat is usually near the front.
   var seat: Size = 0
   while @seats[seat] != leaver { seat += 1 }
   @seats.remove(seat)

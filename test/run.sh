@@ -23,3 +23,5 @@ check_run() {
 check_run 100
 check_run 20000 --servers 500 --joins 50 --messages 50000
 check_run 2000 --servers 40 --joins 40 --slack 0 --pace 0s --loss 40 --duplicates 30 --partitions 50
+check_run 20000 --servers 500 --joins 500 --leaves 500 --messages 50000
+check_run 2000 --servers 40 --joins 40 --leaves 79 --slack 0 --pace 0s --loss 40 --duplicates 30 --partitions 50

@@ -43,4 +43,8 @@ for burst in '--joins 3000 --messages 0' '--rooms 3000' '--opens 3000 --closes 3
   for start in 1 5000; do check_speed --servers $start --pace 0s $burst; done
 done
 
+# Leaves take turns, so each should cost the same however many servers there are, or are waiting.
+check_speed $servers --leaves 99999 --pace 0s
+check_speed $joins --leaves 50000 --messages 0
+
 exit $status
