@@ -14,6 +14,7 @@ pub data Bench {
   events: List<Event> = [],
   answers: List<Answer> = [],
   stats: Stats = Stats(),
+  leaver: ServerId? = none,
 }
 
 pub fn Bench.new(numbers: [Size], ceiling: Size) -> Bench {
@@ -30,7 +31,14 @@ pub fn Bench.send(edit self, server: Size, take message: ToServer) {
 
 pub fn Bench.settle(edit self) {
   while @in_flight.pop_front() is some(message) { _ = @deliver(message) }
-  @servers.retain((_, server) => not server.has_left())
+  @switch_off_leaver()
+}
+
+fn Bench.switch_off_leaver(edit self) {
+  if @leaver is some(id) and @servers[id].has_left() {
+    _ = @servers.swap_remove(id)
+    @leaver = none
+  }
 }
 
 fn Bench.deliver(edit self, message: Message) -> Output {
@@ -54,7 +62,10 @@ pub fn search_for(room: RoomId, action: Action) -> ToServer {
 }
 
 fn Bench.submit(edit self, room: RoomId, action: Action) {
-  @send(Ring(@servers.keys()).home(room.position).number, search_for(room, action))
+  @send(
+    Ring(@servers.keys().filter(id => id != @leaver)).home(room.position).number,
+    search_for(room, action),
+  )
 }
 
 // Sends a request to the room's home, and lets all that follows from it happen.
@@ -71,7 +82,10 @@ pub fn Bench.join(edit self, number: Size, ceiling: Size) {
 }
 
 // Starts a server's leave, and leaves it to `settle`.
-pub fn Bench.drain(edit self, number: Size) { @send(number, :drain(0)) }
+pub fn Bench.drain(edit self, number: Size) {
+  @leaver = at(number)
+  @send(number, :drain(0))
+}
 
 // The numbers of the rooms that each server hosts, going clockwise.
 pub fn Bench.layout(self) -> List<List<Size>> {
@@ -86,10 +100,17 @@ pub type LowCeiling = Int where 0 <= it <= 3
 pub type FewDeliveries = Int where 0 <= it <= 6
 
 // A ceiling for a spot that has no server makes one join there.
-pub type Change = open(Spot, Priority) | close(which: u8) | ceiling(Spot, LowCeiling)
+pub type Change = open(Spot, Priority) | close(which: u8) | ceiling(Spot, LowCeiling) | leave(Spot)
+
+fn Bench.is_joining(self) -> Bool {
+  @in_flight.any(
+    sent => sent is :to_server(_, :make_way(_) | :splice(_) | :relay(_, _) | :welcome(_))
+  )
+}
 
 // Makes each change while earlier ones are still under way, on a ring that's mostly too full. After
 // each message that a server handles, `watch` gets the server, the message and what came of it.
+// As with the registry, a leave overlaps no join or other leave.
 pub fn churn(changes: [(Change, FewDeliveries)], watch: fn(Server, ToServer, Output)) {
   var ring = Bench([1, 3, 5], 0), rooms = List<RoomId>()
   for number in [1, 3, 5] { ring.send(number, :ceiling(1)) }
@@ -103,14 +124,26 @@ pub fn churn(changes: [(Change, FewDeliveries)], watch: fn(Server, ToServer, Out
       :close(which) => if not rooms.is_empty() {
         ring.submit(rooms.remove(Int(which) % rooms.size), :close)
       }
+      :ceiling(spot, _) if ring.leaver == at(spot) => {}
       :ceiling(spot, ceiling) if ring.servers.has(at(spot)) => ring.send(spot, :ceiling(ceiling))
-      :ceiling(spot, ceiling) => ring.join(spot, ceiling)
+      :ceiling(spot, ceiling) => if ring.leaver is none { ring.join(spot, ceiling) }
+      :leave(spot) => {
+        // Most are skipped, or the ring would soon be too small for chains.
+        can_spare = ring.servers.size > if number % 10 == 0 { 1 } else { 3 }
+        if can_spare
+            and ring.servers.has(at(spot))
+            and ring.leaver is none
+            and not ring.is_joining() {
+          ring.drain(spot)
+        }
+      }
     }
 
     for _ in 0..deliveries {
       message = ring.in_flight.pop_front() else break
       out = ring.deliver(message)
       if message is :to_server(id, body) { watch(ring.servers[id], body, out) }
+      ring.switch_off_leaver()
     }
   }
 }

@@ -10,7 +10,8 @@ data Labels {
   hosted: Size = 0,
   free: List<ChainStep> = [],
   kept: Map<RoomId, ChainStep> = Map(),
-  asked: Map<RoomId, ChainStep> = Map(),  // the last recall of each room that reached the server
+  asked: Map<RoomId, ChainStep> = Map(),     // the last recall of each room that reached the server
+  wanted: Set<(RoomId, ChainStep)> = Set(),  // each reason for a recall since the last `resume`
 }
 
 fn Labels.take_free(edit self) -> ChainStep { @free.pop() else panic("a slot is free") }
@@ -44,14 +45,27 @@ fn Labels.check(edit self, message: ToServer, out: Output) {
     @follow(event)
   }
 
-  // A server asks for a room either to fill a slot of its own, or because it was asked.
+  // A server asks for a room either to fill a slot of its own, or because it was asked. While a
+  // neighbor leaves, the recall is held until `resume`, and has the step that it had when it was
+  // made.
   for sent in out.messages {
-    if sent is :to_server(_, :recall(id, step)) { expect step == (@kept.get(id) else @asked[id]) }
+    :to_server(_, :recall(id, step)) = sent else continue
+    if message is :resume(_) {
+      expect @wanted.has((id, step))
+    } else {
+      expect step == (@kept.get(id) else @asked[id])
+    }
+  }
+
+  if message is :resume(_) { @wanted.clear() }
+  if message is :recall(id, step) { @wanted.add((id, step)) }
+  for event in out.events {
+    if event is :reserved(id) and @kept.get(id) is some(step) { @wanted.add((id, step)) }
   }
 }
 
 test "each pull has the step of the slot that it was asked for, whoever had that slot before" (
-  changes: [(Change, FewDeliveries); 200],
+  changes: [(Change, FewDeliveries); 270],
 ) {
   var labels = Map<ServerId, Labels>()
   churn(changes, (server, message, out) => {

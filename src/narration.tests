@@ -19,6 +19,12 @@ fn Reader.read(edit self, line: Str) {
     return
   }
 
+  if line.ends_with("starts to drain") { return }
+  if line.ends_with("leaves") {
+    expect @ceiling == 0 and @load() == 0
+    return
+  }
+
   room = (numbers[2], numbers[1])
   is_too_full = @load() > @ceiling
   if is_too_full { expect room == (@hosted.keys() + @kept.keys()).max() }
@@ -37,7 +43,7 @@ fn Reader.read(edit self, line: Str) {
 }
 
 test "the trace alone tells which rooms each server hosts or keeps a slot for" (
-  changes: [(Change, FewDeliveries); 200],
+  changes: [(Change, FewDeliveries); 270],
 ) {
   var readers = Map<Text, Reader>()
   churn(changes, (server, _, out) => {
