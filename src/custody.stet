@@ -45,8 +45,12 @@ spec fn copies_carried(message: ToServer, item: Item) -> Int {
 spec fn Server.copies_kept(self, item: Item) -> Int {
   id = room_of(item)
   backlogged = if @backlog is some(backlog) { copies_backlogged(backlog, item) } else { 0 }
+  held = if @hold is some(hold) { copies_backlogged(hold.messages, item) } else { 0 }
 
-  copies_in(@slots.hosted.get(id), item) + copies_in(@parked.get(id)?.room, item) + backlogged
+  copies_in(@slots.hosted.get(id), item)
+    + copies_in(@parked.get(id)?.room, item)
+    + backlogged
+    + held
 }
 
 spec fn copies_backlogged(backlog: [ToServer], item: Item) -> Int {

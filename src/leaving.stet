@@ -20,7 +20,7 @@ type Stage = draining | bypassing | unsplicing | telling_gateways | resuming | s
 type Leave { gateways: Size, stage: Stage = :draining, replies_due: Size = 0 }
 
 // Messages for a new neighbor, which mustn't overtake those that went by way of the old one.
-type Hold { neighbor: ServerId, messages: List<Message> = [] }
+type Hold { neighbor: ServerId, messages: List<ToServer> = [] }
 
 pub fn Server.has_left(self) -> Bool { @leave?.stage == :gone }
 
@@ -34,6 +34,9 @@ fn Server.is_out_of_circle(self) -> Bool {
 }
 
 fn Server.drain(edit self, gateways: Size, edit out: Output) {
+  claim every item: Item { balances(old @account(out, item), 0, @account(out, item)) }
+  claim @slots.ceiling == 0 and @slots.load() == 0
+
   @leave = Leave { gateways }
   out.events.push(:leaving(:draining(@slots.hosted.size)))
   @adopt_ceiling(0, edit out)
@@ -46,6 +49,10 @@ fn Server.count_reply(edit self) {
 
 // Takes the next step, unless the server is still waiting.
 fn Server.go_on_leaving(edit self, edit out: Output) {
+  claim every item: Item { balances(old @account(out, item), 0, @account(out, item)) }
+  claim identical(@backlog, old @backlog) and @slots.ceiling == old @slots.ceiling
+  claim if old @parked.is_empty() { @parked.is_empty() and identical(@slots, old @slots) }
+
   leave = @leave else return
   if leave.replies_due > 0 { return }
 
@@ -101,13 +108,41 @@ fn Server.unsplice(edit self, predecessor: ServerId, edit out: Output) {
 }
 
 fn Server.resume(edit self, leaver: ServerId, edit out: Output) {
-  if @hold.take() is some(hold) { out.messages += hold.messages }
+  claim every item: Item { balances(old @account(out, item), 0, @account(out, item)) }
+
   out.tell(leaver, :done)
+  Hold { neighbor, messages } = @hold.take() else return
+  spec held = messages
+  for index, message in take messages {
+    invariant every item: Item {
+      balances(
+        old @account(out, item),
+        -copies_backlogged(held[index..], item),
+        @account(out, item),
+      )
+    }
+
+    out.tell(neighbor, message)
+  }
 }
 
 // Takes the messages for the new neighbor out of those that are about to be sent.
-fn Hold.withhold(edit self, edit out: Output) {
-  neighbor = Node.server(@neighbor)
-  @messages += out.messages.filter(message => message.recipient() == neighbor)
-  out.messages.retain(message => message.recipient() != neighbor)
+fn Server.withhold(edit self, edit out: Output) {
+  claim every item: Item { balances(old @account(out, item), 0, @account(out, item)) }
+  claim identical(self, Server { ..old self, hold: @hold })
+
+  if @hold is none { return }
+  spec sent = out.messages
+  for index, message in replace(edit out.messages, []) {
+    invariant identical(self, Server { ..old self, hold: @hold })
+    invariant every item: Item {
+      @account(out, item) == (old self).account(Output { ..out, messages: sent[..index] }, item)
+    }
+
+    if edit @hold is some(hold) and message is :to_server(id, body) and id == hold.neighbor {
+      hold.messages.push(body)
+    } else {
+      out.messages.push(message)
+    }
+  }
 }

@@ -134,6 +134,7 @@ fn run_to_exit_code(options: Options, churn: Mix, take world: Simulation) -> u8 
 fn main() -> u8 {
   // Nothing swallows a broken rule.
   claim if Audit.observe failed _ or Audit.check_at_rest failed _ { result == 1 }
+  claim if Audit.check_switched_off failed _ { result == 1 }
 
   // Apart from --help, the command succeeds only once both phases have been audited at rest.
   claim if result == 0 { cli.report called or Audit.check_at_rest.calls.size == 2 }
@@ -141,6 +142,9 @@ fn main() -> u8 {
   // No run starts whose steps would outlast the clock, or take over 10,000 years.
   claim before run(started, mix, _) { clock_can_count(started, mix) }
   claim before run(started, mix, _) { started.pace * step_count(started, mix) <= 87_600_000h }
+
+  // No run starts that would ask every server to leave.
+  claim before run(started, mix, _) { mix.leaves < started.servers + mix.joins }
 
   options = cli.read<Options>("rooms") catch e { return cli.report(e) }
   churn = options.churn() catch e { return cli.report(e) }

@@ -104,7 +104,12 @@ fn Registry.announce_ceilings(edit self, edit out: Output, vacated: Size? = none
   }
 
   deal = Deal { slots: ceiling.total_slots(@open_rooms, @slack), servers: @seats.size }
-  for seat in deal.changes_since(@announced, vacated) {
+  changed = deal.changes_since(@announced, vacated)
+  for index, seat in changed {
+    invariant every told in changed[..index] {
+      out.messages.has(:to_server(@seats[told], :ceiling(deal.ceiling(told))))
+    }
+
     out.tell(@seats[seat], :ceiling(deal.ceiling(seat)))
   }
 

@@ -40,6 +40,8 @@ pub fn Server.new(
 }
 
 pub fn Server.handle(edit self, take message: ToServer, edit out: Output) {
+  require @backlog is none or message is not :drain(_)
+
   // Each room and each acknowledged message is kept or sent on, exactly once and in its place.
   claim every item: Item {
     balances(old @account(out, item), copies_carried(old message, item), @account(out, item))
@@ -49,7 +51,12 @@ pub fn Server.handle(edit self, take message: ToServer, edit out: Output) {
   claim @backlog is not none or @has_no_unused_vacancy()
 
   // A server goes by the last ceiling that it heard, from the moment that it's welcomed.
-  claim @last_ceiling() == if old message is :ceiling(heard) { heard } else { old @last_ceiling() }
+  claim @last_ceiling() == match old message {
+    :ceiling(heard) => heard
+    :drain(_) => 0
+    else => old @last_ceiling()
+  }
+
   claim (@backlog is none) == old (@backlog is none or message is :welcome(_))
   claim if @backlog is not none { identical(@slots, old @slots) }
 
@@ -86,6 +93,7 @@ pub fn Server.handle(edit self, take message: ToServer, edit out: Output) {
     :done => @count_reply()
   }
 
+  @go_on_leaving(edit out)
   while @slots.reserve_vacancy(vacancy_step) is some(id) {
     invariant every item: Item {
       balances(old @account(out, item), copies_carried(old message, item), @account(out, item))
@@ -105,8 +113,7 @@ pub fn Server.handle(edit self, take message: ToServer, edit out: Output) {
     vacancy_step = 1
   }
 
-  @go_on_leaving(edit out)
-  if edit @hold is some(hold) { hold.withhold(edit out) }
+  @withhold(edit out)
 }
 
 // A pull frees a slot for the next step of its chain, and a slot that was only kept keeps its step.

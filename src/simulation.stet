@@ -100,7 +100,9 @@ pub fn Simulation.start(edit self, step: Step) {
 pub fn Simulation.staying_servers(self) -> Size { @servers_started - @servers_asked }
 
 pub fn Simulation.run_for(edit self, span: Duration) {
-  claim if succeeds { Audit.observe never failed }
+  claim if succeeds {
+    Audit.observe never failed and Audit.check_switched_off never failed
+  }
 
   deadline = @transport.now + span
   while @transport.next_delivery(deadline) is some(message) { @deliver(message) }
@@ -109,7 +111,9 @@ pub fn Simulation.run_for(edit self, span: Duration) {
 // Runs until no message is on its way.
 pub fn Simulation.settle(edit self) {
   claim if succeeds {
-    Audit.observe never failed and Audit.check_at_rest returned _
+    Audit.observe never failed
+      and Audit.check_switched_off never failed
+      and Audit.check_at_rest returned _
   }
 
   while @transport.next_delivery(none) is some(message) { @deliver(message) }
@@ -117,7 +121,9 @@ pub fn Simulation.settle(edit self) {
 }
 
 fn Simulation.pick_usable_room(edit self) -> Size {
-  claim if succeeds { Audit.observe never failed }
+  claim if succeeds {
+    Audit.observe never failed and Audit.check_switched_off never failed
+  }
 
   while @usable_rooms.is_empty() {
     @deliver(@transport.next_delivery(none) else panic("a room is open or opening"))
@@ -136,7 +142,9 @@ fn Simulation.deliver(edit self, take message: Message) {
 }
 
 fn Simulation.absorb(edit self, take out: Output) {
-  claim if succeeds { Audit.observe returned _ }
+  claim if succeeds {
+    Audit.observe returned _ and Audit.check_switched_off never failed
+  }
 
   var has_left = false
   for event in out.events {

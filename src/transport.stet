@@ -84,6 +84,18 @@ pub fn Transport.next_delivery(edit self, deadline: Duration?) -> Message? {
 // Returns true if every message to or from the node that got the last delivery has been delivered.
 // It looks through all that's scheduled, which is about the packets of one round trip.
 pub fn Transport.is_quiet_at(self, node: Node) -> Bool {
+  claim if result {
+    @ready.is_empty() and every ends, link in @links {
+      if ends.0 == node or ends.1 == node { link.delivered() == link.sent() }
+    }
+  }
+
+  // A link's first undelivered message would be unconfirmed, and so would have a timer.
+  prove every ends, link in @links {
+    link.is_quiet()
+      or @wires.timers(Label { from: ends.0, to: ends.1, number: link.next_due() }) > 0
+  }
+
   @ready.is_empty() and @wires.agenda.unordered().all(item => {
     Label { from, to, .. } = item.label
     (from != node and to != node) or @links[(from, to)].is_quiet()

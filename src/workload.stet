@@ -24,7 +24,9 @@ pub fn Workload.play(edit self, mix: Mix, edit simulation: Simulation) {
   require mix.closes <= @open_rooms + mix.opens
   require mix.posts == 0 or @open_rooms + mix.opens > 0
   require mix.leaves < simulation.staying_servers() + mix.joins
-  claim if succeeds { Audit.observe never failed }
+  claim if succeeds {
+    Audit.observe never failed and Audit.check_switched_off never failed
+  }
 
   var left = mix
   while left != Mix {} {
