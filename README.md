@@ -13,7 +13,7 @@ network that loses, repeats, reorders and partitions, and reports loads, search 
     tmp/main --help
 
 A run opens its rooms and lets things settle. Then users chat while rooms close and open and servers
-join. The report begins like this, where `natural` is the load with no ceiling:
+join and leave. The report begins like this, where `natural` is the load with no ceiling:
 
     Loads once 100 rooms opened (# at home, + from elsewhere, . free)
     server  position  natural  rooms  ceiling  passed on
@@ -40,8 +40,51 @@ before the room arrives. This run ends with a chain:
     11.081s  server 1 hands back room 3 (priority 2), as step 2 of a chain
     11.084s  server 3 accepts room 3 (priority 2) with 2 messages
 
-A run's steps (rooms, opens, closes, messages and joins, added up) times its `--pace` may come to at
-most 87,600,000 hours, which is 10,000 years. A longer run is refused at the start, as a wrong option.
+### Scaling down, and a rolling replacement
+
+`--leaves N` asks the N lowest-numbered servers to leave, at random times. N has to be less than
+`--servers` plus `--joins`. Servers take turns: each drains its rooms onward, and then hands its part
+of the circle to the next server. This run replaces all four servers while users chat:
+
+    tmp/main --servers 4 --joins 4 --leaves 4 --rooms 60 --opens 0 --closes 0 --pace 100ms
+
+    Loads once 0 more opened, 0 closed, 4 servers joined and 4 left
+    server  position  natural  rooms  ceiling  passed on
+         5      2.2%        5     19       19          5  ####+++++++++++++++
+         7     22.1%       12     17       19          0  ############+++++..
+         6     31.8%        6      6       19          0  ######.............
+         8     87.1%       37     18       18         19  ##################
+
+Further down are the rooms that each server hosted as it started to drain, and the simulated seconds
+from being asked until it could be switched off:
+
+    Drains
+    server  rooms  seconds
+         1     15    0.288
+         2     15    0.311
+         3      5    0.278
+         4     16    0.184
+
+`--trace` shows both ends of each drain:
+
+    30.310s  server 1 starts to drain
+    30.545s  server 1 leaves
+
+### Comparing runs
+
+`--csv` prints just the last table, after any trace. For the run above, that's:
+
+    server,natural,rooms,ceiling,passed_on
+    5,5,19,19,5
+    7,12,17,19,0
+    6,6,6,19,0
+    8,37,18,18,19
+
+### Limits
+
+A run's steps (rooms, opens, closes, messages, joins and leaves, added up) times its `--pace` may come
+to at most 87,600,000 hours, which is 10,000 years. A longer run is refused at the start, as a wrong
+option.
 
 It exits with 1 if its audit finds a broken rule, and with 2 for a wrong option. It exits with 102 if
 memory runs out. A million rooms on 8 servers take under 30 seconds and about 800 MB. A run's time
@@ -52,13 +95,13 @@ servers and no slack, or thousands of joins among thousands of rooms.
 
 | In src/ | |
 |-|-|
-| server, joining, slots | A server's rules. Start here. |
+| server, joining, leaving, slots | A server's rules. Start here. |
 | custody | The terms of the proof that a server loses no room or message |
-| registry, ceiling | The node that counts rooms and servers, and announces the ceilings |
+| registry, ceiling | The node that counts rooms and servers, announces the ceilings and gives leaves their turns |
 | gateway | The nodes that users talk to |
 | protocol, room, ring | What the nodes say to each other, and the circle |
 | link, transport, network | Ordered, reliable links, and the faulty network under them |
-| cluster, simulation, workload, audit, slot_audit | The simulation, and its check of the rules |
+| cluster, simulation, workload, audit, slot_audit, leave_audit | The simulation, and its check of the rules |
 | main, stats, report, narration | The command |
 
 ## What's proved, and what isn't
@@ -69,9 +112,9 @@ audited as it runs.
 
 **Proved**
 - The rooms that a server hosts, plus those that it keeps a slot for, never exceed the last ceiling
-  that it heard. A new server has no slots until it's welcomed, and then goes by the last ceiling in
-  its backlog. A server's slots take a room exactly when one was kept for it, or one is free that no
-  room is waiting for.
+  that it heard, and a drain counts as a ceiling of 0. A new server has no slots until it's
+  welcomed, and then goes by the last ceiling in its backlog. A server's slots take a room exactly
+  when one was kept for it, or one is free that no room is waiting for.
 - A vacancy goes to the highest-priority room on the server's waiting list. After each message, a
   server that has joined has no free slot while that list has a room. That the list holds the rooms
   that overflowed past the server is only audited and tested. Rule 2 in NOTES.md says which rooms
@@ -80,21 +123,25 @@ audited as it runs.
   home, any room that it keeps the slot for in reply gets the same step. A server with a parked room,
   a slot's first step, and the step's way from the slot to the report are only tested.
 - Whatever message a server handles, each room that it had, was sent or opened ends up exactly once
-  in a slot, parked, in its backlog or in a message to a server. Every chat message that the room
-  held, or that the server acknowledged, is there at its own index, and there are no others. Only a
-  room whose close the server acknowledges can go missing. That the room then reaches a host, and
-  that each request is answered, are only audited and tested.
+  in a slot, parked, in its backlog or in a message to a server, which may be held while a neighbor
+  leaves. Every chat message that the room held, or that the server acknowledged, is there at its own
+  index, and there are no others. Only a room whose close the server acknowledges can go missing. That
+  the room then reaches a host, that each request is answered, and that a server holds nothing when it
+  leaves, are only audited and tested.
 - Whatever the network loses, repeats or delays, each link queues its messages for delivery once each
   and in the order sent, and the transport is quiet only when every link has queued them all. Handing
-  them from that queue to the nodes is only tested.
+  them from that queue to the nodes is only tested. When the transport tells the audit that a server
+  is quiet, every message to or from it has been queued, and the queue is empty.
 - The ceilings' formula leaves a slot for every room, and gives no server more than the average
   number of slots rounded up, or 1. When the registry announces ceilings, it tells every server whose
-  ceiling has changed. That it counts the rooms, and announces after each change, is only tested.
+  ceiling has changed. That it counts the rooms, announces after each change, and knows which seat
+  each server had before a leave, is only tested.
 - A run that passes has been audited at rest twice, and anything that the audit rejects ends the
   command with 1. That the audit sees every step, and rejects the right things, is only tested.
 - No run starts if its steps times its pace come to more than 10,000 years, which the clock can count
   exactly. That a run within the limit is allowed is only tested. Time spent waiting for the network
   isn't bounded, and has the clock's other 26,500 years.
+- No run starts that has as many leaves as servers and joins.
 
 **Checked by each server**, which panics if it would host or park a second copy of a room, or is told
 to forget one that it hosts. The proof that it loses no room relies on that.
@@ -108,15 +155,19 @@ to forget one that it hosts. The proof that it loses no room relies on that.
   rooms those are from where it saw them, and not from the server's list. A room that has closed, or
   been recalled nearer its home, may be either chosen or skipped, since the server may not have
   heard yet.
-- Once things are quiet: every request was answered once, no move or join is unfinished, every open
-  room has a host and all its messages, no server has more than its share, and each server remembers
-  just the rooms that are beyond it, and is full if there are any.
+- At each step: a server drains only if it was asked and another is ready to serve, and its ceiling is
+  0 from then on. As it leaves, it holds no room or request, and no message is on its way to or from
+  it. None is sent to it later. The simulation then drops the server, with all its state.
+- Once things are quiet: every request was answered once, no move, join or leave is unfinished, every
+  open room has a host and all its messages, no server has more than its share, and each server
+  remembers just the rooms that are beyond it, and is full if there are any.
 
 **Only tested**
-- Placement matches a plain model of the spec, when changes come one at a time.
+- Placement matches a plain model of the spec, when changes, including leaves, come one at a time.
 - The audit passes for every delivery order of some small races, and for generated workloads on
   generated faults. Those runs also come to rest, which isn't proved.
 - The reported search lengths and the number of moves match a count of what was delivered.
+- A drain's rooms and seconds, and the CSV, match examples.
 - Each pull's step in its chain matches a model that follows the slots as they change hands.
 - The trace's lines are enough to work out which rooms each server hosts or keeps a slot for.
 - The time for each packet stays within 15 times a small cluster's, with up to 150,000 servers.
