@@ -5,7 +5,7 @@
 // back or been reported closed. These memories form a trail from each room's home to its host.
 part custody, joining, leaving
 
-import ./protocol { Answer, ChainStep, Message, Node, Outcome, Output, Search, ToServer, Welcome }
+import ./protocol { Answer, ChainStep, Message, Outcome, Output, Search, ToServer, Welcome }
 import ./ring { Arc, ServerId }
 import ./room { PostId, Room, RoomId }
 import ./slots { Evicted, Slots }
