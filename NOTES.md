@@ -22,6 +22,9 @@ None.
     ready to serve, and every server that's asked to leave has left by the last table.
 11. Rules 1 to 8 hold however servers leave. Rooms that had overflowed past a server that left keep
     their claim on vacancies at the servers before it.
+12. With `--shortcuts`, a message that finds its room at the remembered server visits just that one
+    server. Rules 1 to 11 hold however stale a gateway's memory is.
+13. Without `--shortcuts`, a gateway remembers no room's server, and spends no time on it.
 
 ## Other rules
 - Ceilings may differ by one, since the slots (the open rooms plus some slack, rounded up) are dealt
@@ -52,8 +55,14 @@ None.
   no slot meanwhile, and requests for it wait.
 - Messages are ordered as they reach the room, so two that are in flight at once may swap. One that
   arrives after its room has closed is refused. Closing a room discards its messages.
-- A search's length is the number of visits to servers, including the first and the last. A new
-  room's search lasts until a server first accepts it.
+- A search's length is the number of visits to servers, including the first and the last. With a
+  shortcut, the first is the remembered server. A new room's search lasts until a server first
+  accepts it.
+- With `--shortcuts`, a gateway forgets a server once that server tells it that it's leaving, as
+  rule 9 requires. Until then it goes on using the server, even while it drains.
+- Both the answer to a close and the refusal of a late message make a gateway forget the room. The
+  other gateways aren't told.
+- A close that takes a shortcut may overtake an earlier message that didn't, which is then refused.
 - A move is counted when a room leaves its host, even if a falling ceiling sends it back there.
 - A slot that's freed by a pull of step N belongs to step N + 1, and keeps that step however often its
   room closes or is recalled nearer home before arriving. A slot from a host's closing a room, or from
