@@ -43,7 +43,7 @@ fn Bench.switch_off_leaver(edit self) {
 
 fn Bench.deliver(edit self, message: Message) -> Output {
   @stats.observe_delivery(message)
-  if message is :to_gateway(_, :answer(answer)) {
+  if message is :to_gateway(_, :answer(answer, _)) {
     @answers.push(answer)
     @stats.observe(:answered(answer))
   }

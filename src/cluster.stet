@@ -13,7 +13,12 @@ pub type Cluster {
   gateways: List<Gateway>,
 }
 
-pub fn Cluster.new(servers: [ServerId], gateways: Size, slack: Slack) -> Cluster {
+pub fn Cluster.new(
+  servers: [ServerId],
+  gateways: Size,
+  slack: Slack,
+  takes_shortcuts: Bool = false,
+) -> Cluster {
   ring = Ring(servers)
   Cluster {
     servers: Map.of(
@@ -21,7 +26,7 @@ pub fn Cluster.new(servers: [ServerId], gateways: Size, slack: Slack) -> Cluster
       id => (id, Server(id, ring.predecessor(id), ring.successor(id), ceiling: 0)),
     ),
     registry: Registry(servers, gateways, slack),
-    gateways: List.filled(gateways, Gateway(servers)),
+    gateways: List.filled(gateways, Gateway(servers, takes_shortcuts)),
   }
 }
 

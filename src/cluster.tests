@@ -83,6 +83,16 @@ test "an answer goes to the gateway that asked" {
   expect cluster.deliver(search).messages.map(reply => reply.recipient()) == [:gateway(gateway)]
 }
 
+test "an acknowledgment names the room's host, to the one gateway that asked" {
+  var cluster = Cluster([at(1), at(2)], gateways: 2, slack: 0, takes_shortcuts: true)
+  for number in [1, 2] { cluster.settle(cluster.submit(request(number, 1, :open))) }
+  cluster.settle(cluster.submit(request(2, 1, :post(1))))
+
+  (gateway, server) = each((0, 2), (1, 1))
+  search = cluster.submit(Request { ..request(2, 1, :post(2)), gateway }).messages[0]
+  expect search.recipient() == :server(at(server))
+}
+
 // Returns what the registry sent.
 fn Registry.hears(edit self, message: ToRegistry) -> List<Message> {
   var out = Output { node: :registry }

@@ -66,7 +66,9 @@ spec fn copies_sent(messages: [Message], item: Item) -> Int {
 }
 
 spec fn acknowledgments(messages: [Message], item: Item) -> Int {
-  messages.count(message => message is :to_gateway(_, :answer(reply)) and acknowledges(reply, item))
+  messages.count(
+    message => message is :to_gateway(_, :answer(reply, _)) and acknowledges(reply, item)
+  )
 }
 
 spec fn acknowledges(reply: Answer, item: Item) -> Bool {
@@ -80,7 +82,7 @@ spec fn acknowledges(reply: Answer, item: Item) -> Bool {
 
 spec fn closes(messages: [Message], id: RoomId) -> Int {
   messages.count(
-    message => message is :to_gateway(_, :answer(reply))
+    message => message is :to_gateway(_, :answer(reply, _))
       and reply.outcome is :closed
       and reply.search.request.action is :close
       and reply.search.request.room == id

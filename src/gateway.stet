@@ -1,29 +1,55 @@
 // The node that users talk to. It sends each request to the room's home, as far as it knows. If it
 // hasn't yet heard of a join or a leave, the servers put the request right.
-import ./protocol { Output, Request, Search, ToGateway }
+//
+// A gateway that takes shortcuts prefers the server that last acknowledged a message for the room.
+// It isn't told when the room moves, so the servers put that right too.
+import ./protocol { Answer, Output, Request, Search, ToGateway }
 import ./ring { Ring, ServerId }
+import ./room { RoomId }
 
-pub type Gateway { ring: Ring }
+pub type Gateway { ring: Ring, shortcuts: Shortcuts? }
 
-pub fn Gateway.new(servers: [ServerId]) -> Gateway { Gateway { ring: Ring(servers) } }
+type Shortcuts { last_hosts: Map<RoomId, ServerId> = Map() }
+
+pub fn Gateway.new(servers: [ServerId], takes_shortcuts: Bool) -> Gateway {
+  Gateway { ring: Ring(servers), shortcuts: if takes_shortcuts { Shortcuts {} } else { none } }
+}
 
 pub fn Gateway.submit(self, request: Request, edit out: Output) {
   out.events.push(:submitted(request))
   if request.action is :open {
     out.messages.push(:to_registry(:open(request)))
   } else {
-    out.tell(@ring.home(request.room.position), :search(Search { request }))
+    server = @remembered(request.room) else @ring.home(request.room.position)
+    out.tell(server, :search(Search { request }))
   }
 }
 
 pub fn Gateway.handle(edit self, message: ToGateway, edit out: Output) {
   match message {
-    :answer(answer) => out.events.push(:answered(answer))
+    :answer(answer, sender) => {
+      out.events.push(:answered(answer))
+      if edit @shortcuts is some(shortcuts) { shortcuts.learn(answer, sender) }
+    }
     :joined(server) => @ring.add(server)
     :left(server) => {
       @ring.remove(server)
       out.tell(server, :done)
     }
     :roll_call => out.messages.push(:to_registry(:present))
+  }
+}
+
+fn Gateway.remembered(self, room: RoomId) -> ServerId? {
+  shortcuts = try @shortcuts
+  try shortcuts.last_hosts.get(room)
+}
+
+fn Shortcuts.learn(edit self, answer: Answer, sender: ServerId) {
+  room = answer.search.request.room
+  match answer.outcome {
+    :opened => {}
+    :posted(_) => @last_hosts[room] = sender
+    :closed | :no_such_room => _ = @last_hosts.swap_remove(room)
   }
 }

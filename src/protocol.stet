@@ -72,7 +72,11 @@ pub type ToRegistry =
   | present
   | gone(ServerId)
 
-pub type ToGateway = answer(Answer) | joined(ServerId) | left(ServerId) | roll_call
+pub type ToGateway =
+  | answer(Answer, sender: ServerId)
+  | joined(ServerId)
+  | left(ServerId)
+  | roll_call
 
 // What a node did, for the audit and the report. No node sees these.
 pub type Event =

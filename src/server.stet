@@ -194,9 +194,9 @@ fn Server.route(edit self, search: Search, edit out: Output) {
     out.tell(@predecessor, :search(onward))
   } else if search.request.action is :open {
     @place(Room(id), edit out)
-    answer(search, :opened, edit out)
+    @answer(search, :opened, edit out)
   } else {
-    answer(search, :no_such_room, edit out)
+    @answer(search, :no_such_room, edit out)
   }
 }
 
@@ -215,19 +215,19 @@ fn Server.serve(edit self, search: Search, edit out: Output) {
     :post(post) => {
       index = @slots.append(id, post)
       out.events.push(:appended(id, post))
-      answer(search, :posted(index), edit out)
+      @answer(search, :posted(index), edit out)
     }
     :close => {
       @forget(id, edit out)
       out.events.push(:left(id, :closed))
       out.messages.push(:to_registry(:closed))
-      answer(search, :closed, edit out)
+      @answer(search, :closed, edit out)
     }
   }
 }
 
-fn answer(search: Search, outcome: Outcome, edit out: Output) {
-  out.messages.push(:to_gateway(search.request.gateway, :answer(Answer { search, outcome })))
+fn Server.answer(self, search: Search, outcome: Outcome, edit out: Output) {
+  out.messages.push(:to_gateway(search.request.gateway, :answer(Answer { search, outcome }, @id)))
 }
 
 fn Server.place(edit self, take room: Room, edit out: Output) {
