@@ -9,7 +9,8 @@ import ./room { RoomId }
 
 pub type Gateway { ring: Ring, shortcuts: Shortcuts? }
 
-type Shortcuts { last_hosts: Map<RoomId, ServerId> = Map() }
+// A server that has left stays in `last_hosts`, so that a leave needn't look through every room.
+type Shortcuts { last_hosts: Map<RoomId, ServerId> = Map(), gone: Set<ServerId> = Set() }
 
 pub fn Gateway.new(servers: [ServerId], takes_shortcuts: Bool) -> Gateway {
   Gateway { ring: Ring(servers), shortcuts: if takes_shortcuts { Shortcuts {} } else { none } }
@@ -34,6 +35,7 @@ pub fn Gateway.handle(edit self, message: ToGateway, edit out: Output) {
     :joined(server) => @ring.add(server)
     :left(server) => {
       @ring.remove(server)
+      if edit @shortcuts is some(shortcuts) { shortcuts.gone.add(server) }
       out.tell(server, :done)
     }
     :roll_call => out.messages.push(:to_registry(:present))
@@ -42,7 +44,8 @@ pub fn Gateway.handle(edit self, message: ToGateway, edit out: Output) {
 
 fn Gateway.remembered(self, room: RoomId) -> ServerId? {
   shortcuts = try @shortcuts
-  try shortcuts.last_hosts.get(room)
+  server = try shortcuts.last_hosts.get(room)
+  if shortcuts.gone.has(server) { none } else { server }
 }
 
 fn Shortcuts.learn(edit self, answer: Answer, sender: ServerId) {

@@ -66,3 +66,15 @@ test "a gateway remembers a new server before the registry has told it of the jo
   gateway.hears(acknowledgment_from(4, lobby))
   expect gateway.first_stop(lobby) == :server(at(4))
 }
+
+test "a gateway forgets a server that leaves, until another acknowledges the room's message" {
+  var gateway = among_three_servers()
+  gateway.hears(acknowledgment_from(3, lobby))
+  gateway.hears(acknowledgment_from(2, kitchen))
+  gateway.hears(:left(at(3)))
+  expect gateway.first_stop(lobby) == :server(at(1))
+  expect gateway.first_stop(kitchen) == :server(at(2))
+
+  gateway.hears(acknowledgment_from(2, lobby))
+  expect gateway.first_stop(lobby) == :server(at(2))
+}
