@@ -30,6 +30,7 @@ data Options {
   partitions: Percent = 10,  // percentage of the time that the network is split in two
   delay: Delay = 20ms,       // longest time that a packet takes
   seed: u64 = 1,             // the same seed gives the same run
+  shortcuts: Bool = false,   // gateways remember where they last found each room
   trace: Bool,               // also print each placement and move as it happens
   csv: Bool = false,         // print just the last table of loads, as CSV
 }
@@ -44,7 +45,14 @@ fn Options.setup(self) -> Setup {
     max_delay: @delay,
   }
 
-  Setup { seed: @seed, servers: @servers, slack: @slack, faults, is_traced: @trace }
+  Setup {
+    seed: @seed,
+    servers: @servers,
+    slack: @slack,
+    faults,
+    takes_shortcuts: @shortcuts,
+    is_traced: @trace,
+  }
 }
 
 // What happens once the first rooms are open.

@@ -58,7 +58,8 @@ test "runs at the edges of the options" with scenarios {
     "--rooms 0 --messages 0 --leaves 9",
     "--servers 1 --joins 20 --leaves 20 --rooms 20 --messages 50 --slack 0 --pace 0s",
   )
-  with_tool(() => { _ = output_of(arguments) })
+  shortcuts = each("", " --shortcuts")
+  with_tool(() => { _ = output_of(arguments + shortcuts) })
 }
 
 test "impossible options are refused" with scenarios {
@@ -154,10 +155,10 @@ test "a chain goes on when the room that its slot was kept for has closed" with 
 
 const outputs = embed "../test/outputs/"
 
-// Compares all that a run prints with the file for its seed.
-fn expect_output(seed: Int, options: Str = "") {
-  (_, expected) =
-    outputs.first_where(((name, _)) => name == "seed-{seed}.txt") else panic("the seed has a file")
+// Compares all that a run prints with the file for its series and seed.
+fn expect_output(seed: Int, options: Str = "", series: Str = "seed") {
+  (_, expected) = outputs.first_where(((name, _)) => name == "{series}-{seed}.txt")
+    else panic("the seed has a file")
   expect output_of("--seed {seed} {options}") == expected.utf8()
 }
 
@@ -283,6 +284,39 @@ test "with --csv, the trace is the same, and comes first" with scenarios {
     expect run_command("{arguments} --csv --trace").stdout
       == "{trace}\n{run_command("{arguments} --csv").stdout}"
   })
+}
+
+test "shortcuts show in the search lengths and the packets" with scenarios {
+  flawless = "--pace 1s --loss 0 --duplicates 0 --partitions 0 --delay 1ms"
+  (seed, options) = each(
+    (4, "--servers 3 --rooms 3 --opens 0 --closes 0 --joins 0 --messages 90 {flawless}"),
+    (2, "--servers 3 --rooms 6 --opens 0 --closes 0 --joins 2 --messages 120 {flawless}"),
+    (6, "--servers 4 --rooms 12 --opens 4 --closes 8 --joins 1 --messages 300 {flawless}"),
+    (9, "--servers 3 --rooms 10 --joins 1 --messages 0"),
+  )
+  with_tool(() => expect_output(seed, "{options} --slack 0 --shortcuts", series: "shortcuts"))
+}
+
+test "with shortcuts, rooms are placed and closed on a busy, faulty network" with scenarios {
+  (arguments, rows) = each(
+    (
+      "--servers 12 --rooms 200 --opens 100 --closes 0 --joins 3 --messages 20000 --slack 5"
+        + " --loss 40 --duplicates 30 --partitions 40 --seed 11",
+      "11,15,21,21,34 13,4,21,21,17 5,30,21,21,26 8,0,21,21,5 2,7,12,21,0"
+        + " 15,15,15,21,0 3,29,21,21,8 4,36,21,21,23 14,10,21,21,12 9,23,21,21,14"
+        + " 6,43,21,21,36 10,13,21,21,28 1,9,21,21,16 7,35,21,21,30 12,31,21,21,40",
+    ),
+    (
+      "--servers 5 --rooms 40 --opens 10 --closes 50 --joins 2 --messages 5000 --slack 0 --seed 3",
+      "7,0,0,1,0 5,0,0,1,0 1,0,0,1,0 4,0,0,1,0 3,0,0,1,0 6,0,0,1,0 2,0,0,1,0",
+    ),
+  )
+  with_tool(() => expect_csv("{arguments} --pace 1ms --shortcuts", rows))
+}
+
+test "--help lists --shortcuts" with scenarios {
+  line = "--shortcuts gateways remember where they last found each room"
+  with_tool(() => { expect has_line(run_command("--help").stdout, line) })
 }
 
 // The audit allows no slack, but this registry deals out plenty. Server 1 is every room's home.

@@ -23,6 +23,7 @@ pub data Setup {
   servers: ServerCount,
   slack: Slack,
   faults: Faults,
+  takes_shortcuts: Bool = false,
   is_traced: Bool = false,
 }
 
@@ -45,7 +46,7 @@ pub type Simulation {
 
 pub fn Simulation.new(setup: Setup) -> Simulation {
   servers = List.filled_by(setup.servers, index => server_id(setup.seed, index + 1))
-  Simulation.of(setup, Cluster(servers, gateways, setup.slack))
+  Simulation.of(setup, Cluster(servers, gateways, setup.slack, setup.takes_shortcuts))
 }
 
 // The audit goes by the setup, so a test can break a rule with a cluster that doesn't match it.
