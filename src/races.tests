@@ -79,12 +79,14 @@ fn World.start(edit self, stimulus: Stimulus, low_priority: [Size]) {
   })
 }
 
-// Gives each server one room, numbered from 1, and then races the stimuli.
-fn race(servers: [Size], stimuli: [Stimulus], low_priority: [Size] = []) {
+// Gives each server one room, numbered from 1, plays what comes `earlier` one thing at a time, and
+// then races the stimuli. The gateway takes shortcuts if anything came earlier to learn them from.
+fn race(servers: [Size], stimuli: [Stimulus], low_priority: [Size] = [], earlier: [Stimulus] = []) {
   ids = servers.map(at)
-  var world = World { cluster: Cluster(ids, gateways: 1, slack: slack), audit: Audit(ids) }
-  for number in 1..=servers.size {
-    world.start(:ask(number, :open), low_priority)
+  cluster = Cluster(ids, gateways: 1, slack: slack, takes_shortcuts: not earlier.is_empty())
+  var world = World { cluster, audit: Audit(ids) }
+  for stimulus in List.filled_by(servers.size, index => Stimulus.ask(index + 1, :open)) + earlier {
+    world.start(stimulus, low_priority)
     while not world.in_flight.is_empty() { world.deliver(0) }
   }
 
@@ -159,4 +161,30 @@ test "a lone server is replaced" { race([3], [:join(each(2, 4)), :leave(3), :ask
 
 test "a server is asked to leave before its join has finished" {
   race([1], [:join(2), :leave(2), :ask(2, :open)])
+}
+
+// In the races below, the gateway remembers a server.
+
+test "a message or a close takes a shortcut to a room that's being pulled home" {
+  request = Stimulus.ask(3, each(Action.post(2), :close))
+  race([1, 3, 5], [:ask(1, :close), request], earlier: [:ask(3, :post(1))])
+}
+
+test "a message takes a shortcut while a server joins the room's trail" {
+  race([1, 3], [:join(2), :ask(2, :post(2))], earlier: [:ask(2, :post(1))])
+}
+
+test "a message or a close takes a shortcut while the room's home or its host leaves" {
+  request = Stimulus.ask(2, each(Action.post(2), :close))
+  race([1, 3], [:leave(each(1, 3)), request], earlier: [:ask(2, :post(1))])
+}
+
+// Room 3 has been pulled from server 5 to server 1.
+test "a stale shortcut leads back home while any server on the way leaves" {
+  earlier = [Stimulus.ask(3, :post(1)), :ask(1, :close), :ask(2, :close)]
+  race([1, 3, 5], [:leave(each(1, 3, 5)), :ask(3, :post(2))], earlier: earlier)
+}
+
+test "no shortcut leads to a server that has left" {
+  race([1, 3], [:ask(2, :post(2))], earlier: [:ask(2, :post(1)), :leave(3)])
 }

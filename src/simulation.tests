@@ -1,4 +1,5 @@
-import ./protocol { ToServer }
+import ./protocol { ToGateway, ToServer }
+import ./ring { Ring }
 import ./room { PostId }
 import ./stats { Histogram }
 
@@ -182,4 +183,103 @@ test "a run fails if a server leaves while a message is on its way to it or from
   }
 
   expect simulation.deliver(last) fails audit.Violation.server(leaver, :still_needed)
+}
+
+// What one gateway knows, as the rules for shortcuts have it.
+data GatewayModel { ring: Ring, remembered: Map<RoomId, ServerId> = Map() }
+
+// Follows the shortcuts from the deliveries, and doesn't believe what an answer says of its sender.
+data ShortcutModel {
+  gateways: List<GatewayModel>,
+  routes: Map<Request, List<ServerId>> = Map(),
+  found_at_once: Set<Request> = Set(),
+}
+
+fn ShortcutModel.submit(edit self, request: Request, edit simulation: Simulation) {
+  known = @gateways[request.gateway]
+  expected = known.remembered.get(request.room) else known.ring.home(request.room.position)
+  out = simulation.cluster.submit(request)
+  expect out.messages.map(sent => sent.recipient()) == [:server(expected)]
+  simulation.absorb(out)
+}
+
+// Watches this many deliveries, or as many as there are.
+fn ShortcutModel.watch(edit self, edit simulation: Simulation, deliveries: Int) {
+  for _ in 0..deliveries {
+    message = simulation.transport.next_delivery(none) else return
+    if message is :to_gateway(gateway, body) { @hear(gateway, body) }
+    if message is :to_server(server, :search(search)) {
+      request = search.request
+      is_there = simulation.cluster.servers[server].slots.hosted.has(request.room)
+      if is_there and not @routes.has(request) { @found_at_once.add(request) }
+      @routes.get_or_insert(request, []).push(server)
+    }
+
+    simulation.deliver(message)
+  }
+}
+
+fn ShortcutModel.hear(edit self, gateway: Size, message: ToGateway) {
+  edit known = @gateways[gateway]
+  match message {
+    :answer(answer, _) => {
+      request = answer.search.request
+      route = @routes[request]
+      expect answer.search.visits == route.size
+      if @found_at_once.has(request) { expect route.size == 1 }
+      if answer.outcome is :posted(_) { known.remembered[request.room] = route[route.size - 1] }
+      if answer.outcome is :closed | :no_such_room {
+        _ = known.remembered.swap_remove(request.room)
+      }
+    }
+    :joined(server) => known.ring.add(server)
+    :left(server) => {
+      known.ring.remove(server)
+      known.remembered.retain((_, host) => host != server)
+    }
+    :roll_call => {}
+  }
+}
+
+// Users chat in a few rooms after every step, so most messages take a shortcut, and many a stale
+// one.
+test "gateways take the shortcuts that a model does, and the rules hold" (
+  seed: u64,
+  servers: FewServers,
+  odds: [Odds; 3],
+  steps: [(Step, FewDeliveries); 50],
+) {
+  faults = Faults { loss: odds[0], duplicates: odds[1], partitions: odds[2], max_delay: 30ms }
+  var simulation = Simulation(Setup { seed, servers, slack: 0, faults, takes_shortcuts: true })
+  ring = Ring(simulation.cluster.servers.keys())
+  var model = ShortcutModel { gateways: List.filled(gateways, GatewayModel { ring }) }
+  var users = random.new(seed), posts: Size = 0
+  for (step, deliveries) in steps {
+    rooms = simulation.usable_rooms.size
+    match step {
+      :close if rooms > 2 => {
+        room = simulation.usable_rooms.swap_remove(users.below(rooms))
+        model.submit(
+          Request { gateway: users.below(gateways), room, action: :close },
+          edit simulation,
+        )
+      }
+      :leave if simulation.staying_servers() > 1 => simulation.start(:leave)
+      :join | :leave => simulation.start(:join)
+      :open | :post | :close => simulation.start(:open)
+    }
+
+    for gateway in 0..gateways {
+      if users.choice(simulation.usable_rooms) is some(room) {
+        posts += 1
+        model.submit(Request { gateway, room, action: :post(posts) }, edit simulation)
+      }
+
+      model.watch(edit simulation, 3 * deliveries)
+    }
+  }
+
+  model.watch(edit simulation, Int.max_value())
+  simulation.settle()
+  expect simulation.stats.lookups.total() == posts
 }
