@@ -182,6 +182,13 @@ fn Server.has_passed(self, id: RoomId) -> Bool {
 fn Server.route(edit self, search: Search, edit out: Output) {
   claim every item: Item { balances(old @account(out, item), 0, @account(out, item)) }
 
+  // A message that finds its room goes no further, and its acknowledgment names this server.
+  claim if search.request.action is :post(_)
+      and (old @slots.hosted).get(search.request.room) is some(room) {
+    reply = Answer { search, outcome: :posted(room.history.size) }
+    out.messages == old out.messages + [:to_gateway(search.request.gateway, :answer(reply, @id))]
+  }
+
   id = search.request.room
   onward = search.onward()
   if @slots.hosted.has(id) {
