@@ -52,6 +52,7 @@ fn Server.go_on_leaving(edit self, edit out: Output) {
   claim every item: Item { balances(old @account(out, item), 0, @account(out, item)) }
   claim identical(@backlog, old @backlog) and @slots.ceiling == old @slots.ceiling
   claim if old @parked.is_empty() { @parked.is_empty() and identical(@slots, old @slots) }
+  claim keeps_answers(old out, out)
 
   leave = @leave else return
   if leave.replies_due > 0 { return }
@@ -130,11 +131,13 @@ fn Server.resume(edit self, leaver: ServerId, edit out: Output) {
 fn Server.withhold(edit self, edit out: Output) {
   claim every item: Item { balances(old @account(out, item), 0, @account(out, item)) }
   claim identical(self, Server { ..old self, hold: @hold })
+  claim keeps_answers(old out, out)
 
   if @hold is none { return }
   spec sent = out.messages
   for index, message in replace(edit out.messages, []) {
     invariant identical(self, Server { ..old self, hold: @hold })
+    invariant keeps_answers(Output { ..out, messages: sent[..index] }, out)
     invariant every item: Item {
       @account(out, item) == (old self).account(Output { ..out, messages: sent[..index] }, item)
     }

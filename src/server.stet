@@ -64,6 +64,10 @@ pub fn Server.handle(edit self, take message: ToServer, edit out: Output) {
   spec passed_step = old @step_changing_hands(message)
   claim if passed_step is some(step) { newly_kept_slots_have(step, old @slots, @slots) }
 
+  // A message that finds its room is acknowledged at once, with no further visit.
+  spec acknowledgment = old @acknowledgment_of(message)
+  claim if acknowledgment is some(reply) { out.messages.has(reply) }
+
   if edit @backlog is some(backlog) and message is not :welcome(_) {
     backlog.push(message)
     return
@@ -99,6 +103,7 @@ pub fn Server.handle(edit self, take message: ToServer, edit out: Output) {
       balances(old @account(out, item), copies_carried(old message, item), @account(out, item))
     }
 
+    invariant if acknowledgment is some(reply) { out.messages.has(reply) }
     invariant if passed_step is some(step) {
       @parked.is_empty()
         and newly_kept_slots_have(step, old @slots, @slots)
@@ -136,6 +141,25 @@ spec fn Server.step_changing_hands(self, message: ToServer) -> ChainStep? {
   :forget(id) | :recall(id, _) = message else return none
   if @slots.hosted.has(id) or not @parked.is_empty() or not @has_no_unused_vacancy() { return none }
   @slots.incoming.get(id)
+}
+
+spec fn Server.acknowledgment_of(self, message: ToServer) -> Message? {
+  :search(search) = message else return none
+  room = try @slots.hosted.get(search.request.room)
+  if search.request.action is not :post(_) or @backlog is not none or @is_out_of_circle() {
+    return none
+  }
+
+  :to_gateway(
+    search.request.gateway,
+    :answer(Answer { search, outcome: :posted(room.history.size) }, @id),
+  )
+}
+
+spec fn keeps_answers(before: Output, after: Output) -> Bool {
+  every sent in before.messages {
+    if sent is :to_gateway(_, _) { after.messages.has(sent) }
+  }
 }
 
 spec fn newly_kept_slots_have(step: ChainStep, before: Slots, after: Slots) -> Bool {
@@ -291,6 +315,7 @@ fn Server.forget(edit self, id: RoomId, edit out: Output) {
 fn Server.recall(edit self, id: RoomId, step: ChainStep, edit out: Output) {
   claim every item: Item { balances(old @account(out, item), 0, @account(out, item)) }
   claim if old @parked.is_empty() { @parked.is_empty() and identical(@slots, old @slots) }
+  claim keeps_answers(old out, out)
 
   if @parked.swap_remove(id) is some(parked) {
     @take_back(parked.room, edit out)
