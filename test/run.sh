@@ -25,3 +25,14 @@ check_run 20000 --servers 500 --joins 50 --messages 50000
 check_run 2000 --servers 40 --joins 40 --slack 0 --pace 0s --loss 40 --duplicates 30 --partitions 50
 check_run 20000 --servers 500 --joins 500 --leaves 500 --messages 50000
 check_run 2000 --servers 40 --joins 40 --leaves 79 --slack 0 --pace 0s --loss 40 --duplicates 30 --partitions 50
+check_run 20000 --servers 500 --joins 500 --leaves 500 --messages 200000 --shortcuts
+check_run 200 --servers 40 --joins 40 --leaves 79 --messages 20000 --slack 0 --pace 1ms --loss 40 --duplicates 30 --partitions 50 --shortcuts
+
+# Takes a run's mean search for a message, its packets, and then any other option.
+check_readme_run() {
+  check_run 2000 --servers 50 --messages 200000 --slack 5 $3
+  grep -q "^ *mean .* $1\$" out && grep -q "^packets sent  *$2\$" out || { cat out; exit 1; }
+}
+
+check_readme_run 3.34 2,557,532
+check_readme_run 1.27 1,528,692 --shortcuts

@@ -47,4 +47,7 @@ done
 check_speed $servers --leaves 99999 --pace 0s
 check_speed $joins --leaves 50000 --messages 0
 
+# With shortcuts, the gateways remember many rooms, and many servers that have left.
+check_speed $servers --leaves 30000 $rooms $messages --shortcuts
+
 exit $status
