@@ -70,6 +70,28 @@ from being asked until it could be switched off:
     30.310s  server 1 starts to drain
     30.545s  server 1 leaves
 
+### Shortcuts
+
+A chat message starts at its room's home and walks to the host. With `--shortcuts`, each gateway
+remembers which server last acknowledged a message for a room, and sends the room's later messages
+and its close straight there. Nobody tells it when the room moves. The remembered server then passes
+the request onward or back toward home, and every visit counts. A gateway forgets a room when it's
+answered that the room has closed, and forgets a server that leaves.
+
+    tmp/main --servers 50 --rooms 2000 --messages 200000 --slack 5
+    tmp/main --servers 50 --rooms 2000 --messages 200000 --slack 5 --shortcuts
+
+| | Without | With `--shortcuts` |
+|-|-:|-:|
+| Messages that visit one server | 116,454 | 187,098 |
+| Mean servers that a message visits | 3.34 | 1.27 |
+| Most servers that a message visits | 69 | 67 |
+| Packets sent | 2,557,532 | 1,528,692 |
+
+A gateway's first message to a room still walks the whole way, so quiet rooms save little. Rooms move
+by the same rules, but other counts can differ slightly, since the network's faults fall on different
+packets.
+
 ### Comparing runs
 
 `--csv` prints just the last table, after any trace. For the run above, that's:
@@ -98,7 +120,7 @@ servers and no slack, or thousands of joins among thousands of rooms.
 | server, joining, leaving, slots | A server's rules. Start here. |
 | custody | The terms of the proof that a server loses no room or message |
 | registry, ceiling | The node that counts rooms and servers, announces the ceilings and gives leaves their turns |
-| gateway | The nodes that users talk to |
+| gateway | The nodes that users talk to, and their shortcuts |
 | protocol, room, ring | What the nodes say to each other, and the circle |
 | link, transport, network | Ordered, reliable links, and the faulty network under them |
 | cluster, simulation, workload, audit, slot_audit, leave_audit | The simulation, and its check of the rules |
@@ -106,7 +128,7 @@ servers and no slack, or thousands of joins among thousands of rooms.
 
 ## What's proved, and what isn't
 
-NOTES.md lists the rules. The proofs cover calls that end and don't panic. They're about one server,
+NOTES.md lists the rules. The proofs cover calls that end and don't panic. They're about one node,
 the links or the command, and no proof puts those together. So the rules for the whole cluster are
 audited as it runs.
 
@@ -128,6 +150,13 @@ audited as it runs.
   index, and there are no others. Only a room whose close the server acknowledges can go missing. That
   the room then reaches a host, that each request is answered, and that a server holds nothing when it
   leaves, are only audited and tested.
+- A gateway sends a message or a close to the server that it remembers for the room, if there is one,
+  as the search's first visit. With shortcuts, it remembers the sender of the room's last
+  acknowledgment, until it's answered that the room has closed or that server says it's leaving.
+  Without them, it remembers none. That `--shortcuts` turns them on is only tested.
+- A server in the circle that gets a message for a room that it hosts acknowledges it at once, in its
+  own name, and counts no further visit. That a stale shortcut still leads to the room is only audited
+  and tested.
 - Whatever the network loses, repeats or delays, each link queues its messages for delivery once each
   and in the order sent, and the transport is quiet only when every link has queued them all. Handing
   them from that queue to the nodes is only tested. When the transport tells the audit that a server
@@ -166,6 +195,8 @@ to forget one that it hosts. The proof that it loses no room relies on that.
 - Placement matches a plain model of the spec, when changes, including leaves, come one at a time.
 - The audit passes for every delivery order of some small races, and for generated workloads on
   generated faults. Those runs also come to rest, which isn't proved.
+- With shortcuts, each message's and close's first server and count of visits match a model, on
+  generated workloads and faults.
 - The reported search lengths and the number of moves match a count of what was delivered.
 - A drain's rooms and seconds, and the CSV, match examples.
 - Each pull's step in its chain matches a model that follows the slots as they change hands.
