@@ -94,7 +94,7 @@ packets.
 
 ### Comparing runs
 
-`--csv` prints just the last table, after any trace. For the run above, that's:
+`--csv` prints just the last table, after any trace. For the rolling replacement above, that's:
 
     server,natural,rooms,ceiling,passed_on
     5,5,19,19,5
@@ -132,45 +132,55 @@ NOTES.md lists the rules. The proofs cover calls that end and don't panic. They'
 the links or the command, and no proof puts those together. So the rules for the whole cluster are
 audited as it runs.
 
-**Proved**
-- The rooms that a server hosts, plus those that it keeps a slot for, never exceed the last ceiling
-  that it heard, and a drain counts as a ceiling of 0. A new server has no slots until it's
-  welcomed, and then goes by the last ceiling in its backlog. A server's slots take a room exactly
-  when one was kept for it, or one is free that no room is waiting for.
-- A vacancy goes to the highest-priority room on the server's waiting list. After each message, a
-  server that has joined has no free slot while that list has a room. That the list holds the rooms
-  that overflowed past the server is only audited and tested. Rule 2 in NOTES.md says which rooms
-  those are.
-- If a server with no parked room hears that a kept slot's room has closed or is recalled nearer its
-  home, any room that it keeps the slot for in reply gets the same step. A server with a parked room,
-  a slot's first step, and the step's way from the slot to the report are only tested.
-- Whatever message a server handles, each room that it had, was sent or opened ends up exactly once
-  in a slot, parked, in its backlog or in a message to a server, which may be held while a neighbor
-  leaves. Every chat message that the room held, or that the server acknowledged, is there at its own
-  index, and there are no others. Only a room whose close the server acknowledges can go missing. That
-  the room then reaches a host, that each request is answered, and that a server holds nothing when it
-  leaves, are only audited and tested.
-- A gateway sends a message or a close to the server that it remembers for the room, if there is one,
-  as the search's first visit. With shortcuts, it remembers the sender of the room's last
-  acknowledgment, until it's answered that the room has closed or that server says it's leaving.
-  Without them, it remembers none. That `--shortcuts` turns them on is only tested.
-- A server in the circle that gets a message for a room that it hosts acknowledges it at once, in its
-  own name, and counts no further visit. That a stale shortcut still leads to the room is only audited
+**Proved of a server**
+- The rooms that it hosts, plus those that it keeps a slot for, never exceed the last ceiling that it
+  heard. A drain counts as a ceiling of 0, and a new server has no slots until it has joined.
+- A room gets a slot only if one was kept for it, or one is free that no room is waiting for. If so,
+  it's never refused.
+- A vacancy is kept for the highest-priority room on the server's waiting list. A server that has
+  joined leaves no slot free while that list has a room. That the list holds the rooms that overflowed
+  past the server (rule 2 in NOTES.md), and that the chosen room is then fetched, are only audited and
+  tested.
+- A slot keeps its step in a chain when it goes to another room, because the first has closed or been
+  recalled nearer home. That's only tested for a server that has a parked room, which is one that
+  every server refused. So are the step that a slot starts with, and the steps in the report.
+- It never drops or copies a room. Each one is either still with it or sent on to a server, unless it
+  has acknowledged the room's close. The room keeps every chat message that it had or that the server
+  acknowledged, each in its place, and gains no others. That the room then reaches a host, that each
+  request is answered, and that a server holds nothing when it leaves, are only audited and tested.
+- It acknowledges a chat message for a room that it hosts at once, in its own name, and counts no
+  further visit. The proof leaves out a server that takes itself to be out of the circle. That only a
+  server that's leaving does so is only tested.
+
+**Proved of a gateway**
+- It sends a chat message or a close to the server that it remembers for the room, if there is one,
+  and that's the search's first visit. That a stale shortcut still leads to the room is only audited
   and tested.
-- Whatever the network loses, repeats or delays, each link queues its messages for delivery once each
-  and in the order sent, and the transport is quiet only when every link has queued them all. Handing
-  them from that queue to the nodes is only tested. When the transport tells the audit that a server
-  is quiet, every message to or from it has been queued, and the queue is empty.
-- The ceilings' formula leaves a slot for every room, and gives no server more than the average
-  number of slots rounded up, or 1. When the registry announces ceilings, it tells every server whose
-  ceiling has changed. That it counts the rooms, announces after each change, and knows which seat
-  each server had before a leave, is only tested.
-- A run that passes has been audited at rest twice, and anything that the audit rejects ends the
-  command with 1. That the audit sees every step, and rejects the right things, is only tested.
-- No run starts if its steps times its pace come to more than 10,000 years, which the clock can count
-  exactly. That a run within the limit is allowed is only tested. Time spent waiting for the network
-  isn't bounded, and has the clock's other 26,500 years.
-- No run starts that has as many leaves as servers and joins.
+- With shortcuts, it remembers which server sent it the room's last acknowledgment, until it's
+  answered that the room has closed, or that server says it's leaving. Without them, it remembers
+  none. That `--shortcuts` turns them on is only tested.
+
+**Proved of the ceilings**
+- Their formula leaves a slot for every room. It gives no server more than the average number of slots
+  rounded up, or 1 if that's more. That the announced ceilings follow this formula, for the true
+  number of rooms, is only audited and tested.
+- When the registry announces ceilings, it tells every server whose ceiling has changed. That it
+  announces after each change, and knows what each ceiling was before a leave, is only tested.
+
+**Proved of the links**
+- Whatever the network loses, repeats or delays, each link queues its messages for delivery once each,
+  in the order sent. Handing them from that queue to the nodes is only tested.
+- The network counts as quiet only when every message that was sent has been through that queue. The
+  same goes for the messages to and from a server that leaves.
+
+**Proved of the command**
+- A run that passes has been audited twice once things were quiet, and anything that the audit rejects
+  ends the command with 1. That the audit sees every step, and rejects the right things, is only
+  tested.
+- No run starts if its steps times its pace come to more than 10,000 years. That a run within the
+  limit is allowed is only tested. Time spent waiting for the network isn't limited, and a run that
+  reaches the clock's end, at about 36,500 years, can hang (see REVIEWS.md).
+- No run starts that would ask every server to leave.
 
 **Checked by each server**, which panics if it would host or park a second copy of a room, or is told
 to forget one that it hosts. The proof that it loses no room relies on that.
