@@ -135,8 +135,8 @@ audited as it runs.
 **Proved of a server**
 - The rooms that it hosts, plus those that it keeps a slot for, never exceed the last ceiling that it
   heard. A drain counts as a ceiling of 0, and a new server has no slots until it has joined.
-- A room gets a slot only if one was kept for it, or one is free that no room is waiting for. If so,
-  it's never refused.
+- It accepts a room only if a slot was kept for it, or one is free that no room is waiting for. That
+  it refuses a room only when it's full is only audited and tested.
 - A vacancy is kept for the highest-priority room on the server's waiting list. A server that has
   joined leaves no slot free while that list has a room. That the list holds the rooms that overflowed
   past the server (rule 2 in NOTES.md), and that the chosen room is then fetched, are only audited and
