@@ -46,3 +46,50 @@ and rewording it may be enough.
   `--leaves` the oldest is the lowest-numbered. With `--servers 1 --joins 2 --rooms 5 --opens 0
   --closes 0 --messages 0 --pace 0s --slack 0 --seed 3 --csv`, server 3 ends with a ceiling of 2, and
   server 2 with 1.
+
+## 2027-01-08, a second look at the same code
+
+One new bug, a slowdown that takes a very large run. No wrong answer or lost message was found. The
+hang above is still open, and wasn't run again.
+
+### What was tried
+- 560,000 small runs that crowd the races: 1 to 12 servers with up to 40 joins and all but one leaving,
+  steps as little as 10us apart or all at once, up to 95% loss and 99% repeats, and shortcuts in most.
+  None broke the audit, panicked or hung. The last tables had the right servers, rooms and ceilings,
+  except that ceilings stay at 0 in a run with no steps at all, as NOTES.md allows.
+- 15,000 traces, read by a separate script for what the first review didn't check. A falling ceiling
+  always took the lowest-ranked room. Each pull had the step of some slot that had been kept for its
+  room, and the table of steps matched. No drain's seconds were fewer than its trace shows.
+  `--trace` changed no report, and `--csv` matched the table.
+- The ticket's promise about runs without `--shortcuts`: 19,000 traced runs printed exactly what the
+  build from before the ticket prints. A million messages took the same time, within the noise.
+- Oddly written options, more servers than memory holds, a full or closed output, and 99% of every
+  fault at once. A million rooms took 24 s and 785 MB, as README.md says.
+- About 50 large runs, comparing time with packets: bursts of joins, scaling down to one server,
+  closing every room, the most slack, and long histories that keep moving.
+
+### Bugs
+**1. A few busy rooms on servers that keep being replaced take minutes, where seconds would do.**
+
+    tmp/main --servers 4 --rooms 10 --opens 0 --closes 0 --pace 100ms \
+      --messages 10000000 --joins 100000 --leaves 100000
+
+- It should take about half a minute at most. README.md says that "a run's time follows the packets
+  that it simulates", and this run has only 8% more packets than the same chat with no replacements.
+- It took 225 s, and its report passed the audit. `--seed 2` took 64 s, and `--seed 3 --shortcuts`
+  167 s. The first review's smaller run of this kind took 36 s, so few users will wait this long.
+
+| `--messages` | `--joins` and `--leaves` | Packets | Moves | Seconds |
+|-:|-:|-:|-:|-:|
+| 10,000,000 | 0 | 59,761,388 | 4 | 11 |
+| 1,000,000 | 100,000 | 14,198,670 | 82,288 | 16 |
+| 10,000,000 | 100,000 | 64,539,170 | 75,916 | 225 |
+
+### For the owner to decide
+- **Fast joins can cost minutes, with far fewer joins or rooms than README.md warns of.** It names
+  "thousands of joins among thousands of rooms", but not the pace. These runs do spend their time on
+  packets, so a longer warning may be enough.
+  - `--servers 1 --rooms 100000 --joins 100` takes 12 s. With `--pace 0s` it takes 172 s and 109
+    million packets, and one new room visits 221 servers, though there are only 101.
+  - `--servers 1 --joins 10000 --messages 100000` has just 100 rooms, and takes 0.3 s. With
+    `--pace 1ms` it takes 105 s and 118 million packets, and one message visits 4,824 servers.
