@@ -338,3 +338,49 @@ test "a rule that's broken in either phase ends the command with 1, and is named
     if csv { expect result.stdout == "" }
   })
 }
+
+const time_limit = 315_360_000h
+
+const out_of_time =
+  "rooms: ran out of simulated time after 315,360,000 hours (try a shorter --delay)\n"
+
+// Using up the clock takes minutes, so these runs find that most of it has gone already.
+fn run_with_time_left(options: Options, time_left: Duration) -> u8 {
+  var world = Simulation(options.setup())
+  world.run_for(time_limit - time_left)
+  run_to_exit_code(options, options.churn(), world)
+}
+
+test "a run whose leaves use up the clock ends with 3, and keeps its first table" with scenarios {
+  options = Options {
+    servers: 101,
+    leaves: 100,
+    joins: 0,
+    rooms: 0,
+    opens: 0,
+    closes: 0,
+    messages: 0,
+    pace: 1h,
+    delay: 1h,
+    loss: 90,
+    partitions: 99,
+    trace: false,
+  }
+
+  scenarios.run(() => run_with_time_left(options, 1000h), autostart: false, () => {
+    result = run_command("")
+    expect result.exit_code == 3 and result.stderr == out_of_time
+    expect result.stdout.count("Loads once") == 1
+    expect result.stdout.ends_with("With no ceiling it would be 0.\n\n")
+  })
+}
+
+test "a run that waits decades for the network still ends" with scenarios {
+  with_tool(
+    () => expect_csv(
+      "--servers 1001 --leaves 1000 --joins 0 --rooms 0 --messages 0 --pace 1h --delay 1h --loss 90"
+        + " --partitions 99",
+      "1001,0,0,1,0",
+    )
+  )
+}
