@@ -375,6 +375,33 @@ test "a run whose leaves use up the clock ends with 3, and keeps its first table
   })
 }
 
+// Returns the time that both phases took.
+fn time_taken(options: Options, start: Duration) -> Duration {
+  var world = Simulation(options.setup()), users = Workload(options.seed, options.pace)
+  world.run_for(start)
+  users.play(Mix { opens: options.rooms }, edit world)
+  users.play(Mix { opens: 2, posts: 3, closes: 1, joins: 1, leaves: 1 }, edit world)
+  world.transport.now - start
+}
+
+// With no rooms at the start, a message or a close also has to wait for one to open.
+test "whatever a run waits for, it takes its true time, or fails if that passes the limit" (
+  seed: u64,
+  share: Percent,
+) {
+  for (rooms, pace) in [(0, 0s), (3, 0s), (3, 1h)] {
+    options = Options { seed, rooms, pace, delay: 1h, loss: 40, opens: 2, closes: 1, trace: false }
+    needed = time_taken(options, start: 0s)
+
+    // A run meets the same faults if it starts a whole number of the network's periods later.
+    period = 10h
+    periods = needed.ms().ceil_div(period.ms())
+    expect time_taken(options, time_limit - period * periods) == needed
+    expect time_taken(options, time_limit - period * (periods - 1)) fails _
+    expect time_taken(options, time_limit - period * (periods * share / 100)) fails _
+  }
+}
+
 test "a run that waits decades for the network still ends" with scenarios {
   with_tool(
     () => expect_csv(

@@ -33,6 +33,10 @@ pub type Transport<Node: Key + Plain, Message: Equal + Copy + Owned> {
       @wires.timers(label) > 0
     }
   }
+  // The clock never passes 36,000 years.
+  claim @now <= 315_360_000h
+  // No wait is cut short by the end of a Duration's range, where sums clamp and time stands still.
+  claim @wires.has_exact_times()
 
 pub fn Transport.new<Node: Key + Plain, Message: Equal + Copy + Owned>(
   faults: Faults,
@@ -175,6 +179,10 @@ spec fn Scheduled.is_true_of(self, link: Link<Message>) -> Bool {
 
 spec fn Wires.holds(self, item: Scheduled<Node, Message>) -> Bool {
   any held in @agenda.items() { identical(held, item) }
+}
+
+spec fn Wires.has_exact_times(self) -> Bool {
+  every item in @agenda.items() { item.at + 1us > item.at }
 }
 
 spec fn Wires.timers(self, label: Label<Node>) -> Int {
