@@ -25,6 +25,7 @@ None.
 12. With `--shortcuts`, a message that finds its room at the remembered server visits just that one
     server. Rules 1 to 11 hold however stale a gateway's memory is.
 13. Without `--shortcuts`, a gateway remembers no room's server, and spends no time on it.
+14. No run hangs, or shows a wrong time, because its clock has run out.
 
 ## Other rules
 - Ceilings may differ by one, since the slots (the open rooms plus some slack, rounded up) are dealt
@@ -71,7 +72,9 @@ None.
 - The simulation has three gateways, and gives each room a priority from 1 to 3 at random.
 - Fault percentages go up to 99, so that every run can end. `--delay` and `--pace` go up to an hour.
 - The limit of 10,000 years counts only the steps, including leaves, and their pace. Waiting for the
-  network adds to that.
+  network adds to that, up to the limit of 36,000 years.
+- A run's time, in the report and for that limit, lasts until its last packet's retry timer has run
+  down, even if the packet was confirmed. All that's due by the limit happens before a run stops.
 - A trace says that a slot is given up before it shows the slot's next use. When a ceiling falls,
   those lines follow the ceiling's line, mixed with the pushes, with the lowest-ranked room first.
 - A trace says that a parked room was passed on.

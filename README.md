@@ -108,10 +108,16 @@ A run's steps (rooms, opens, closes, messages, joins and leaves, added up) times
 to at most 87,600,000 hours, which is 10,000 years. A longer run is refused at the start, as a wrong
 option.
 
-It exits with 1 if its audit finds a broken rule, and with 2 for a wrong option. It exits with 102 if
-memory runs out. A million rooms on 8 servers take under 30 seconds and about 800 MB. A run's time
-follows the packets that it simulates. Those grow quickly when rooms are far from home, as with many
-servers and no slack, or thousands of joins among thousands of rooms.
+Waiting for the network adds to that. A run that needs more than 315,360,000 simulated hours in all,
+which is 36,000 years, stops there and says so. What it has printed stays, and no further table, report
+or CSV follows. A shorter `--delay` makes the waits shorter.
+
+It exits with 1 if its audit finds a broken rule, with 2 for a wrong option, with 3 if it runs out of
+simulated time, and with 102 if memory runs out.
+
+A million rooms on 8 servers take under 30 seconds and about 800 MB. A run's time follows the packets
+that it simulates. Those grow quickly when rooms are far from home, as with many servers and no slack,
+or thousands of joins among thousands of rooms.
 
 ## The code
 
@@ -178,8 +184,10 @@ audited as it runs.
   ends the command with 1. That the audit sees every step, and rejects the right things, is only
   tested.
 - No run starts if its steps times its pace come to more than 10,000 years. That a run within the
-  limit is allowed is only tested. Time spent waiting for the network isn't limited, and a run that
-  reaches the clock's end, at about 36,500 years, can hang (see REVIEWS.md).
+  limit is allowed is only tested.
+- The clock never passes 36,000 years, and no packet or retry is due so late that its time can't be
+  counted. A run gives up only on a wait that ends beyond that limit. It then prints no more of its
+  output, and ends with 3.
 - No run starts that would ask every server to leave.
 
 **Checked by each server**, which panics if it would host or park a second copy of a room, or is told

@@ -1,16 +1,17 @@
 import cli
 import io
 import system
-import ./audit { Audit }
+import ./audit { Audit, Violation }
 import ./ceiling { Slack }
 import ./network { Delay, Faults, Percent }
 import ./report
 import ./simulation { ServerCount, Setup, Simulation }
+import ./transport { OutOfTime, Transport }
 import ./workload { Mix, Workload }
 
 type Pace = Duration where 0s <= it <= 1h, "must be from 0s to 1h"
 
-// This is 10,000 years. The clock stops at about 36,500, which leaves time for the network's waits.
+// This is 10,000 years. A run may last 36,000, which leaves time for the network's waits.
 const max_paced_time = 87_600_000h
 
 // Simulates chat servers that place rooms by consistent hashing with a load ceiling. First the
@@ -132,8 +133,15 @@ fn print_results(churn: Mix, world: Simulation) {
 }
 
 fn run_to_exit_code(options: Options, churn: Mix, take world: Simulation) -> u8 {
-  run(options, churn, edit world) catch violation {
-    return io.report(1, "rooms: a rule was broken: {system.unquoted_line("{violation}")}")
+  run(options, churn, edit world) catch e {
+    return match e {
+      Violation(violation) =>
+        io.report(1, "rooms: a rule was broken: {system.unquoted_line("{violation}")}")
+      OutOfTime(_) => io.report(
+        3,
+        "rooms: ran out of simulated time after 315,360,000 hours (try a shorter --delay)",
+      )
+    }
   }
 
   0
@@ -143,6 +151,10 @@ fn main() -> u8 {
   // Nothing swallows a broken rule.
   claim if Audit.observe failed _ or Audit.check_at_rest failed _ { result == 1 }
   claim if Audit.check_switched_off failed _ { result == 1 }
+
+  // A run that's out of time ends with 3, and prints nothing more on standard output.
+  claim if Transport.next_delivery failed _ { result == 3 }
+  claim before Console.print(_) { Transport.next_delivery never failed }
 
   // Apart from --help, the command succeeds only once both phases have been audited at rest.
   claim if result == 0 { cli.report called or Audit.check_at_rest.calls.size == 2 }

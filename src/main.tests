@@ -375,6 +375,38 @@ test "a run whose leaves use up the clock ends with 3, and keeps its first table
   })
 }
 
+// Each packet takes 1ms. The first phase ends at 10ms, and the second at 20ms.
+test "a run may end at exactly the limit, and otherwise stops there, in either phase"
+    with scenarios {
+  options = Options {
+    servers: 1,
+    rooms: 1,
+    opens: 0,
+    closes: 1,
+    messages: 0,
+    joins: 0,
+    loss: 0,
+    duplicates: 0,
+    partitions: 0,
+    delay: 1ms,
+    trace: true,
+    csv: each(false, true),
+  }
+
+  time_left = each(2ms, 10ms, 11ms, 20ms) - each(0s, 1us)
+  scenarios.run(() => run_with_time_left(options, time_left), autostart: false, () => {
+    CommandResult { exit_code, stdout, stderr } = run_command("")
+    has_ended = time_left == 20ms
+    expect (exit_code, stderr) == if has_ended { (0, "") } else { (3, out_of_time) }
+    expect stdout.contains("accepts room 1") == (time_left >= 2ms)
+    expect stdout.contains("Loads once 1 room") == (time_left >= 10ms and not options.csv)
+    expect stdout.contains("closes room 1") == (time_left >= 11ms)
+    expect stdout.contains("Loads once 0 more") == (has_ended and not options.csv)
+    expect stdout.contains("in 1135296000000.0 simulated") == (has_ended and not options.csv)
+    expect stdout.contains("server,natural") == (has_ended and options.csv)
+  })
+}
+
 // Returns the time that both phases took.
 fn time_taken(options: Options, start: Duration) -> Duration {
   var world = Simulation(options.setup()), users = Workload(options.seed, options.pace)

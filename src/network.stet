@@ -33,6 +33,8 @@ pub fn Network.new<Node: Key + Plain>(faults: Faults, rng: random.Rng) -> Networ
 
 // Returns the delay of each copy of a packet that will arrive: none, one or two.
 pub fn Network.carry(edit self, from: Node, to: Node, now: Duration) -> List<Duration> {
+  claim every delay in result { delay <= @faults.max_delay }
+
   @counts.sent += 1
   if @separates(from, to, now) {
     @counts.cut_off += 1

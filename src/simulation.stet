@@ -1,8 +1,9 @@
 // A cluster on the faulty network, with users who act at random. The audit watches every step, so
-// any call here that runs a node can fail with a Violation. The same seed gives the same run.
+// any call here that runs a node can fail with a Violation. Any that waits can fail with OutOfTime.
+// The same seed gives the same run.
 import random
 import splitmix
-import ./audit { Audit }
+import ./audit { Audit, Violation }
 import ./ceiling { Slack }
 import ./cluster { Cluster }
 import ./narration
@@ -11,7 +12,7 @@ import ./protocol { Action, Message, Node, Output, Request }
 import ./ring { Position, ServerId }
 import ./room { RoomId }
 import ./stats { Stats }
-import ./transport { Transport }
+import ./transport { OutOfTime, Transport }
 
 pub const gateways = 3
 const lowest_priority = 3
@@ -71,6 +72,9 @@ fn server_id(seed: u64, number: Size) -> ServerId {
 // Starts a step, which goes on as time passes. A post or a close needs a room that's open or
 // opening, and a leave needs two servers that have been started and not asked.
 pub fn Simulation.start(edit self, step: Step) {
+  claim if audit_has_failed() { fails Violation }
+  claim if time_has_run_out() { fails OutOfTime }
+
   match step {
     :open => {
       @rooms_opened += 1
@@ -101,9 +105,8 @@ pub fn Simulation.start(edit self, step: Step) {
 pub fn Simulation.staying_servers(self) -> Size { @servers_started - @servers_asked }
 
 pub fn Simulation.run_for(edit self, span: Duration) {
-  claim if succeeds {
-    Audit.observe never failed and Audit.check_switched_off never failed
-  }
+  claim if audit_has_failed() { fails Violation }
+  claim if time_has_run_out() { fails OutOfTime }
 
   deadline = @transport.now + span
   while @transport.next_delivery(deadline) is some(message) { @deliver(message) }
@@ -111,20 +114,17 @@ pub fn Simulation.run_for(edit self, span: Duration) {
 
 // Runs until no message is on its way.
 pub fn Simulation.settle(edit self) {
-  claim if succeeds {
-    Audit.observe never failed
-      and Audit.check_switched_off never failed
-      and Audit.check_at_rest returned _
-  }
+  claim if audit_has_failed() { fails Violation }
+  claim if time_has_run_out() { fails OutOfTime }
+  claim if succeeds { Audit.check_at_rest returned _ }
 
   while @transport.next_delivery(none) is some(message) { @deliver(message) }
   @audit.check_at_rest(@cluster.servers, @setup.slack)
 }
 
 fn Simulation.pick_usable_room(edit self) -> Size {
-  claim if succeeds {
-    Audit.observe never failed and Audit.check_switched_off never failed
-  }
+  claim if audit_has_failed() { fails Violation }
+  claim if time_has_run_out() { fails OutOfTime }
 
   while @usable_rooms.is_empty() {
     @deliver(@transport.next_delivery(none) else panic("a room is open or opening"))
@@ -170,3 +170,9 @@ fn Simulation.absorb(edit self, take out: Output) {
     @audit.check_switched_off(@cluster.switch_off(id), @transport.is_quiet_at(out.node))
   }
 }
+
+pub spec fn audit_has_failed() -> Bool {
+  Audit.observe failed _ or Audit.check_switched_off failed _ or Audit.check_at_rest failed _
+}
+
+pub spec fn time_has_run_out() -> Bool { Transport.next_delivery failed _ }

@@ -3,6 +3,11 @@ import random
 import ./link { Link }
 import ./network { Faults, Network, PacketCounts }
 
+// This is 36,000 years. A Duration ends at about 36,500, so a wait that starts by then still fits.
+const max_time = 315_360_000h
+
+pub type OutOfTime {}
+
 // Message `number` of the link between `from` and `to`.
 type Label<Node> { from: Node, to: Node, number: Size }
 
@@ -57,16 +62,22 @@ pub fn Transport.send(edit self, from: Node, to: Node, take message: Message) {
 }
 
 // Lets time pass until a message is delivered, and returns it. Returns none at the deadline, or if
-// there's no deadline, once every message has been delivered and confirmed.
+// there's no deadline, once every message has been delivered and confirmed. Fails with OutOfTime if
+// that would take the clock past its limit.
 pub fn Transport.next_delivery(edit self, deadline: Duration?) -> Message? {
   claim every ends: (Node, Node) { @sent(ends) == old @sent(ends) }
-  claim if deadline is none and result is none {
+  claim if succeeds and deadline is none and result is none {
     @ready.is_empty() and every _, link in @links { link.delivered() == link.sent() }
+  }
+
+  // It gives up only on a wait that ends beyond the limit.
+  claim if fails {
+    (deadline else @wires.agenda.peek()?.at) is some(due) and due > 315_360_000h
   }
 
   while @ready.is_empty() {
     if deadline is some(end) and not (@wires.agenda.peek() is some(next) and next.at <= end) {
-      @now = end
+      @advance_to(end)
       return none
     }
 
@@ -106,22 +117,27 @@ pub fn Transport.is_quiet_at(self, node: Node) -> Bool {
   })
 }
 
+fn Transport.advance_to(edit self, time: Duration) {
+  if time > max_time { fail OutOfTime {} }
+  @now = time
+}
+
 fn Transport.perform_next(edit self) {
   claim every ends: (Node, Node) { @sent(ends) == old @sent(ends) }
 
+  @advance_to(@wires.agenda.peek()?.at else panic("something is scheduled"))
   scheduled = @wires.agenda.pop((a, b) => a.at < b.at) else panic("something is scheduled")
-  Scheduled { at, label, step } = take scheduled
-  @now = at
+  Scheduled { label, step, .. } = take scheduled
   edit link = @links[(label.from, label.to)]
   match take step {
     :arrive(message) => {
       link.receive(label.number, take message.value, edit @ready)
 
       // A repeat is confirmed too, since the first confirmation may have been lost.
-      @wires.confirm(at, label)
+      @wires.confirm(@now, label)
     }
     :confirm => link.confirm(label.number)
-    :time_out => @wires.transmit(at, label, link)
+    :time_out => @wires.transmit(@now, label, link)
   }
 }
 
@@ -133,10 +149,12 @@ fn Wires.transmit(edit self, now: Duration, label: Label<Node>, link: Link<Messa
 
   claim every other: Label<Node> { @timers(other) >= old @timers(other) }
   claim if link.is_pending(label.number) { @timers(label) > 0 }
+  claim if now <= max_time and old @has_exact_times() { @has_exact_times() }
 
   message = link.pending(label.number) else return
   for delay in @network.carry(label.from, label.to, now) {
     invariant every other: Label<Node> { @timers(other) >= old @timers(other) }
+    invariant if now <= max_time and old @has_exact_times() { @has_exact_times() }
 
     @schedule(Scheduled { at: now + delay, label, step: :arrive(Box.of(message)) })
   }
@@ -151,11 +169,14 @@ fn Wires.confirm(edit self, now: Duration, label: Label<Node>) {
   }
 
   claim every other: Label<Node> { @timers(other) >= old @timers(other) }
+  claim if now <= max_time and old @has_exact_times() { @has_exact_times() }
 
   for delay in @network.carry(label.to, label.from, now) {
     invariant every item in @agenda.items() {
       (old self).holds(item) or (item.label == label and item.step is :confirm)
     }
+
+    invariant if now <= max_time and old @has_exact_times() { @has_exact_times() }
 
     @schedule(Scheduled { at: now + delay, label, step: :confirm })
   }

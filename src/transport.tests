@@ -26,6 +26,20 @@ test "a flawless network carries a message and its confirmation, and nothing els
   expect transport.packet_counts() == PacketCounts { sent: 2 }
 }
 
+test "the last timer may end at exactly the limit, and no later" {
+  lateness = each(0s, 1us)
+  var transport = Transport.new<Char, Int>(flawless, random.new(1))
+  expect transport.next_delivery(315_360_000h - 3ms + lateness) is none
+  transport.send('a', 'b', 7)
+  expect transport.next_delivery(none) == 7
+  if lateness == 0s {
+    expect transport.next_delivery(none) is none
+    expect transport.now == 315_360_000h
+  } else {
+    expect transport.next_delivery(none) fails OutOfTime {}
+  }
+}
+
 test "a node is quiet just when all its messages have been delivered, whatever packets remain" (
   seed: Int,
 ) {

@@ -1,8 +1,9 @@
 // What happens during a run. First the rooms open. Then, in a random mix, users chat, rooms open
 // and close, and servers join and leave.
 import random
-import ./audit { Audit }
-import ./simulation { Simulation, Step }
+import ./audit { Violation }
+import ./simulation { Simulation, Step, audit_has_failed, time_has_run_out }
+import ./transport { OutOfTime }
 
 // The steps of a phase that are still to come.
 pub data Mix {
@@ -24,9 +25,8 @@ pub fn Workload.play(edit self, mix: Mix, edit simulation: Simulation) {
   require mix.closes <= @open_rooms + mix.opens
   require mix.posts == 0 or @open_rooms + mix.opens > 0
   require mix.leaves < simulation.staying_servers() + mix.joins
-  claim if succeeds {
-    Audit.observe never failed and Audit.check_switched_off never failed
-  }
+  claim if audit_has_failed() { fails Violation }
+  claim if time_has_run_out() { fails OutOfTime }
 
   var left = mix
   while left != Mix {} {
