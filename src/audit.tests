@@ -56,6 +56,51 @@ test "the audit notices a move that drops a message" {
   expect audit.sees(2, [:accepted(Room(lobby))]) fails Violation.room(_, :history_changed)
 }
 
+fn lobby_with(posts: [PostId]) -> Room {
+  var room = Room(lobby)
+  for post in posts { _ = room.append(post) }
+  room
+}
+
+// Server 1 pushes the lobby onward, and gets this room back.
+fn Audit.sees_move(edit self, arrival: Room) {
+  @sees(1, [:new_ceiling(0), :left(lobby, :evicted)])
+  @sees(1, [:new_ceiling(1), :reserved(lobby), :accepted(arrival)])
+}
+
+type Damage = dropped | added | replaced | swapped
+
+test "the audit notices damage to any message as the room arrives, after several sound moves" (
+  stays: [u8; 6],
+  place: u16,
+  damage: Damage,
+) {
+  var audit = with_ceilings([1]), room = Room(lobby), posts = List<PostId>()
+  audit.sees_open(lobby, 1)
+  for stay in stays {
+    for post in posts.size..=(posts.size + stay) {
+      posts.push(post)
+      _ = room.append(post)
+      audit.sees(1, [:appended(lobby, post)])
+    }
+
+    audit.sees_move(room)
+  }
+
+  // Only the messages count, and not how the room came by them.
+  audit.sees_move(lobby_with(posts))
+
+  index = Int(place) % (posts.size - 1)
+  match damage {
+    :dropped => _ = posts.remove(index)
+    :added => posts.insert(index, posts[index])
+    :replaced => posts[index] += 1
+    :swapped => posts.swap(index, index + 1)
+  }
+
+  expect audit.sees_move(lobby_with(posts)) fails Violation.room(lobby, :history_changed)
+}
+
 test "the audit notices an answer that's missing, wrong or repeated" {
   var audit = after_a_post()
   expect audit.check_at_rest(Bench([1], 1).servers, 0) fails Violation.room(_, :no_answer)

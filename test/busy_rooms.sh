@@ -26,4 +26,8 @@ check_speed 3000000 80000 --servers 2 --rooms 6 --pace 100ms \
   --loss 0 --duplicates 0 --partitions 0 --delay 1ms --csv
 printf '%s\n' server,natural,rooms,ceiling,passed_on 80001,2,2,4,0 80002,4,4,4,0 | diff - out || status=1
 
+# A room is also resent, repeated and passed along, and written to while copies are in flight.
+check_speed 1500000 30000 --servers 1 --rooms 1 --pace 100ms --loss 30 --duplicates 30 --seed 2
+check_speed 2000000 40000 --servers 3 --rooms 3 --pace 20ms --slack 0 --seed 3 --shortcuts
+
 exit $status
