@@ -26,6 +26,8 @@ None.
     server. Rules 1 to 11 hold however stale a gateway's memory is.
 13. Without `--shortcuts`, a gateway remembers no room's server, and spends no time on it.
 14. No run hangs, or shows a wrong time, because its clock has run out.
+15. The audit fails any run in which a move drops, adds or reorders an acknowledged message, however
+    old the message, and even if the room later closes.
 
 ## Other rules
 - Ceilings may differ by one, since the slots (the open rooms plus some slack, rounded up) are dealt

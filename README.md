@@ -127,7 +127,7 @@ or thousands of joins among thousands of rooms.
 | custody | The terms of the proof that a server loses no room or message |
 | registry, ceiling | The node that counts rooms and servers, announces the ceilings and gives leaves their turns |
 | gateway | The nodes that users talk to, and their shortcuts |
-| protocol, room, ring | What the nodes say to each other, and the circle |
+| protocol, room, history, ring | What the nodes say to each other, a room's messages, and the circle |
 | link, transport, network | Ordered, reliable links, and the faulty network under them |
 | cluster, simulation, workload, audit, slot_audit, leave_audit | The simulation, and its check of the rules |
 | main, stats, report, narration | The command |
@@ -179,6 +179,11 @@ audited as it runs.
 - The network counts as quiet only when every message that was sent has been through that queue. The
   same goes for the messages to and from a server that leaves.
 
+**Proved of the audit**
+- Its check of a room that arrives passes only if the room has exactly the messages that the audit
+  recorded, in order, however old they are. That it records each message, checks each arrival and
+  passes a long room that's intact, is only tested.
+
 **Proved of the command**
 - A run that passes has been audited twice once things were quiet, and anything that the audit rejects
   ends the command with 1. That the audit sees every step, and rejects the right things, is only
@@ -220,4 +225,6 @@ to forget one that it hosts. The proof that it loses no room relies on that.
 - Each pull's step in its chain matches a model that follows the slots as they change hands.
 - The trace's lines are enough to work out which rooms each server hosts or keeps a slot for.
 - The time for each packet stays within 15 times a small cluster's, with up to 150,000 servers.
+- A few busy rooms on servers that keep being replaced take at most twice as long as the chat and the
+  replacements do apart.
 - The audit rejects an example of each kind of broken rule.

@@ -3,9 +3,10 @@ part leave_audit, slot_audit
 
 import sorted { SortedSet }
 import ./ceiling { Slack }
+import ./history { History, PostId, equal_histories_have_same_posts }
 import ./protocol { Answer, Event, Node, Output, Request }
 import ./ring { Ring, ServerId }
-import ./room { PostId, RoomId }
+import ./room { RoomId }
 import ./server { Server }
 import ./slots { Slots }
 
@@ -50,7 +51,28 @@ type Whereabouts = traveling | hosted(Node) | closed
 type Record {
   whereabouts: Whereabouts = :traveling,
   transcript: List<PostId> = [],
+  checked: Box<History>? = none,  // a long room's history, as it last arrived
   journey: Journey = Journey {},
+}
+  claim if @checked is some(checked) {
+    checked.size <= @transcript.size and checked.posts() == @transcript[..checked.size]
+  }
+
+// Returns true if a room has arrived with just the transcript's messages. The record then shares
+// the room's blocks, so the next comparison skips those that are still the very same ones.
+fn Record.check_arrival(edit self, history: History) -> Bool {
+  claim if result { history.posts() == @transcript }
+  claim @transcript == old @transcript
+
+  if not history.has_frozen_blocks() { return history.matches(@transcript) }
+
+  var expected = copy (@checked?.value else History())
+  for post in @transcript[expected.size..] { expected.push(post) }
+  prove expected.posts() == @transcript
+  if history != expected { return false }
+  proof equal_histories_have_same_posts(history, expected)
+  @checked = Box.of(history)
+  true
 }
 
 // It takes it that users write to a room, or close it, only once they've been told that it's open.
@@ -95,7 +117,7 @@ fn Audit.check_event(edit self, node: Node, event: Event) {
     :accepted(room) => {
       edit record = @rooms[room.id]
       if record.whereabouts != :traveling { fail Violation.room(room.id, :two_hosts) }
-      if room.history != record.transcript { fail Violation.room(room.id, :history_changed) }
+      if not record.check_arrival(room.history) { fail Violation.room(room.id, :history_changed) }
       record.whereabouts = :hosted(node)
     }
     :appended(id, post) => {
@@ -166,7 +188,7 @@ fn Audit.check_placement(self, servers: Placement, slack: Slack) {
 fn checked_trail(id: RoomId, record: Record, ring: Ring, servers: Placement) -> List<ServerId> {
   :hosted(:server(host)) = record.whereabouts else fail Violation.room(id, :lost)
   room = servers[host].hosted.get(id) else fail Violation.room(id, :lost)
-  if room.history != record.transcript { fail Violation.room(id, :history_changed) }
+  if not room.history.matches(record.transcript) { fail Violation.room(id, :history_changed) }
 
   var trail = List<ServerId>(), next = ring.home(id.position)
   while next != host {

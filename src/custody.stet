@@ -32,7 +32,7 @@ spec fn copies_in(room: Room?, item: Item) -> Int {
   held = room else return 0
   is_there = match item {
     :room(id) => held.id == id
-    :post(id, index, post) => held.id == id and held.history.get(index) == post
+    :post(id, index, post) => held.id == id and held.history.posts().get(index) == post
   }
 
   if is_there { 1 } else { 0 }

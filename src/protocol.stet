@@ -1,7 +1,8 @@
 // What the nodes say to each other. Their rules rely on the links to deliver the messages from one
 // node to another once each and in order, and assume nothing about how long that takes.
+import ./history { PostId }
 import ./ring { ServerId }
-import ./room { PostId, Room, RoomId }
+import ./room { Room, RoomId }
 
 pub type GatewayId = Size
 

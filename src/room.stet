@@ -1,4 +1,5 @@
 // A chat room and its messages.
+import ./history { History, PostId }
 import ./ring { Position }
 
 // Ids sort by rank, so the least id has the best right to a vacancy. Priority 1 is the highest, and
@@ -11,17 +12,13 @@ pub RoomId is Shown {
   fn text(self) -> Text { "room {@number} (priority {@priority})" }
 }
 
-// A chat message. The simulation needs to tell messages apart, but has no use for their words.
-pub type PostId = Size
+pub type Room { pub readonly id: RoomId, pub readonly history: History }
 
-// `append` is the only way to change a history, so nothing can drop or reorder its messages.
-pub type Room { pub readonly id: RoomId, pub readonly history: List<PostId> }
-
-pub fn Room.new(id: RoomId) -> Room { Room { id, history: [] } }
+pub fn Room.new(id: RoomId) -> Room { Room { id, history: History() } }
 
 // Returns the message's index in the history.
 pub fn Room.append(edit self, post: PostId) -> Size {
-  claim @history == old @history + [post] and @history[result] == post
+  claim @history.posts() == old @history.posts() + [post] and @history.posts()[result] == post
   claim @id == old @id
 
   @history.push(post)

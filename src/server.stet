@@ -5,9 +5,10 @@
 // back or been reported closed. These memories form a trail from each room's home to its host.
 part custody, joining, leaving
 
+import ./history { PostId }
 import ./protocol { Answer, ChainStep, Message, Outcome, Output, Search, ToServer, Welcome }
 import ./ring { Arc, ServerId }
-import ./room { PostId, Room, RoomId }
+import ./room { Room, RoomId }
 import ./slots { Evicted, Slots }
 
 pub type Server {

@@ -80,7 +80,8 @@ test "a message that crosses its moving room follows it back, and comes after th
   ring.send(1, search_for(room_at(1, 1), :close))
   ring.ask(moving, :post(8))
   expect outcomes(ring) == [(:posted(0), 2), (:closed, 1), (:posted(1), 3)]
-  expect ring.servers[at(1)].slots.hosted.get(moving) is some(moved) and moved.history == [7, 8]
+  expect ring.servers[at(1)].slots.hosted.get(moving) is some(moved)
+    and moved.history.matches([7, 8])
 }
 
 test "a slot that was kept for a room that closes goes to the next room" {
@@ -113,7 +114,8 @@ test "a parked room takes the first vacancy on its lap, and its messages are the
   ring.ask(extra, :post(7))
   ring.send(raised, :ceiling(2))
   ring.settle()
-  expect ring.servers[at(raised)].slots.hosted.get(extra) is some(placed) and placed.history == [7]
+  expect ring.servers[at(raised)].slots.hosted.get(extra) is some(placed)
+    and placed.history.matches([7])
 }
 
 test "a new server takes the best rooms that passed its position, and none from beyond it" {

@@ -1,6 +1,6 @@
+import ./history { PostId }
 import ./protocol { ToGateway, ToServer }
 import ./ring { Ring }
-import ./room { PostId }
 import ./stats { Histogram }
 
 // The odds of loss are moderate so that runs are quick. A test below has the worst that are

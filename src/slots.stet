@@ -1,8 +1,9 @@
 // One server's slots: the rooms that it hosts, those that it keeps a slot for, and those that
 // overflowed past it. Every decision about who gets a slot is made here.
 import sorted { SortedMap }
+import ./history { PostId }
 import ./protocol { ChainStep }
-import ./room { PostId, Room, RoomId }
+import ./room { Room, RoomId }
 
 // The three maps are in order of rank. Each slot that's kept has the step that it belongs to.
 pub type Slots {
@@ -140,7 +141,7 @@ pub fn Slots.set_ceiling(edit self, ceiling: Size) {
 pub fn Slots.append(edit self, id: RoomId, post: PostId) -> Size {
   claim (old @hosted).get(id) is some(before)
     and @hosted.get(id) is some(after)
-    and after.history == before.history + [post]
+    and after.history.posts() == before.history.posts() + [post]
     and result == before.history.size
   claim changes_only(old self, self, id)
 
