@@ -155,11 +155,15 @@ test "a chain goes on when the room that its slot was kept for has closed" with 
 
 const outputs = embed "../test/outputs/"
 
-// Compares all that a run prints with the file for its series and seed.
-fn expect_output(seed: Int, options: Str = "", series: Str = "seed") {
+fn expected_output(series: Str, seed: Int) -> Text? {
   (_, expected) = outputs.first_where(((name, _)) => name == "{series}-{seed}.txt")
     else panic("the seed has a file")
-  expect output_of("--seed {seed} {options}") == expected.utf8()
+  expected.utf8()
+}
+
+// Compares all that a run prints with the file for its series and seed.
+fn expect_output(seed: Int, options: Str = "", series: Str = "seed") {
+  expect output_of("--seed {seed} {options}") == expected_output(series, seed)
 }
 
 test "an ordinary run's report counts whole chains" with scenarios {
@@ -174,6 +178,18 @@ test "a trace shows each slot that's given up" with scenarios {
     (55, "--servers 3 --rooms 4 --closes 2 --joins 0"),    // No other room wants it.
   )
   with_tool(() => expect_output(seed, "{sizes} --opens 0 --messages 0 --slack 0 --trace"))
+}
+
+test "a trace shows no ceiling for a new server until it has heard one" with scenarios {
+  (seed, options) = each(
+    (27, "--servers 2 --rooms 3 --opens 0 --joins 1"),
+    (30, "--servers 2 --rooms 2 --opens 3 --joins 1 --slack 0 --loss 40"),
+    (26, "--servers 1 --rooms 2 --opens 0 --joins 2 --leaves 2"),
+  )
+  with_tool(() => {
+    result = run_command("--seed {seed} {options} --closes 0 --messages 0 --trace --csv")
+    expect result.exit_code == 0 and result.stdout == expected_output("joins", seed)
+  })
 }
 
 // Room 2 visits server 2 and then server 1, which parks it until its ceiling arrives.
