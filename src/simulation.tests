@@ -185,6 +185,40 @@ test "a run fails if a server leaves while a message is on its way to it or from
   expect simulation.deliver(last) fails audit.Violation.server(leaver, :still_needed)
 }
 
+test "each ceiling in the trace is the last that its server heard, and its final one is there" (
+  seed: u64,
+  servers: FewServers,
+  steps: [(Step, FewDeliveries); 30],
+) {
+  faults = Faults { loss: 40, duplicates: 20, partitions: 20, max_delay: 30ms }
+  var simulation = Simulation(Setup { seed, servers, slack: 0, faults })
+  var heard = Map<Node, Int>(), shown = Map<Node, Int>()
+  for index, (step, deliveries) in steps {
+    match step {
+      :leave if simulation.staying_servers() > 1 => simulation.start(:leave)
+      :join | :leave => simulation.start(:join)
+      :open | :post | :close => simulation.start(:open)
+    }
+
+    most = if index == steps.size - 1 { Int.max_value() } else { 3 * deliveries }
+    for _ in 0..most {
+      message = simulation.transport.next_delivery(none) else break
+      out = simulation.cluster.deliver(message)
+      if message is :to_server(_, :ceiling(ceiling)) { heard[out.node] = ceiling }
+      if message is :to_server(_, :drain(_)) { heard[out.node] = 0 }
+      for line in out.events.filter_map(event => narration.line(0s, out.node, event)) {
+        (_, some(number)) = line.cut_text("has a ceiling of ") else continue
+        shown[out.node] = number.to_int() else panic("a ceiling is a number")
+        expect shown.get(out.node) == heard.get(out.node)
+      }
+
+      simulation.absorb(out)
+    }
+  }
+
+  expect shown == heard
+}
+
 // What one gateway knows, as the rules for shortcuts have it.
 data GatewayModel { ring: Ring, remembered: Map<RoomId, ServerId> = Map() }
 
