@@ -79,6 +79,7 @@ None.
   down, even if the packet was confirmed. All that's due by the limit happens before a run stops.
 - A trace says that a slot is given up before it shows the slot's next use. When a ceiling falls,
   those lines follow the ceiling's line, mixed with the pushes, with the lowest-ranked room first.
+- A trace has no line about a server's ceiling until the server has heard one.
 - A trace says that a parked room was passed on.
 - A trace's `starts to drain` comes just before that server's `has a ceiling of 0`, and its `leaves` is
   the last line about it. No line says that it was asked.

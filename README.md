@@ -224,6 +224,7 @@ to forget one that it hosts. The proof that it loses no room relies on that.
 - A drain's rooms and seconds, and the CSV, match examples.
 - Each pull's step in its chain matches a model that follows the slots as they change hands.
 - The trace's lines are enough to work out which rooms each server hosts or keeps a slot for.
+  Each ceiling there is the last that its server heard.
 - The time for each packet stays within 15 times a small cluster's, with up to 150,000 servers.
 - A few busy rooms on servers that keep being replaced take at most twice as long as the chat and the
   replacements do apart.

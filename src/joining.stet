@@ -61,10 +61,11 @@ fn Server.start_serving(edit self, welcome: Welcome, edit out: Output) {
 
   // The server has no slots until it has seen its whole backlog. Otherwise they would go to the
   // rooms that came first, and not to those with the highest priority.
-  var ceiling: Size = 0
+  var ceiling: Size? = none
   spec heard = backlog
   for index, message in take backlog {
     invariant @backlog is none and ceiling == last_ceiling_in(heard[..index])
+    invariant @slots.ceiling == old @slots.ceiling
     invariant every item: Item {
       balances(
         old @account(out, item),
@@ -76,5 +77,5 @@ fn Server.start_serving(edit self, welcome: Welcome, edit out: Output) {
     if message is :ceiling(latest) { ceiling = latest } else { @handle(message, edit out) }
   }
 
-  @adopt_ceiling(ceiling, edit out)
+  if ceiling is some(latest) { @adopt_ceiling(latest, edit out) }
 }

@@ -4,7 +4,7 @@ part of audit
 fn Audit.check_drain(edit self, server: ServerId) {
   if not @asked.has(server) or not @draining.add(server) { fail Violation.server(server, :unasked) }
 
-  // A server has a ledger from the moment that it's welcomed.
+  // A server has a ledger once it has been welcomed, and has got a ceiling or passed on a room.
   if @draining.size == @ledgers.size { fail Violation.server(server, :last_to_serve) }
 }
 

@@ -24,6 +24,9 @@ pub type Server {
   hold: Hold? = none,  // while a neighbor is leaving
 }
   claim every id, held in @parked { held.room.id == id }
+  claim if @backlog is some(backlog) {
+    every message in backlog { message is not :drain(_) }
+  }
 
 // A room that every server refused, as can happen while news of a higher ceiling is delayed. The
 // last server of its lap holds it, without serving it, until there's a vacancy somewhere.
@@ -171,11 +174,15 @@ spec fn newly_kept_slots_have(step: ChainStep, before: Slots, after: Slots) -> B
 
 // The ceiling that limits the slots, or for a new server, the one that its backlog will give it.
 spec fn Server.last_ceiling(self) -> Int {
-  if @backlog is some(backlog) { last_ceiling_in(backlog) } else { @slots.ceiling }
+  if @backlog is some(backlog) {
+    last_ceiling_in(backlog) else @slots.ceiling
+  } else {
+    @slots.ceiling
+  }
 }
 
-spec fn last_ceiling_in(messages: [ToServer]) -> Int {
-  latest = messages.last() else return 0
+spec fn last_ceiling_in(messages: [ToServer]) -> Size? {
+  latest = try messages.last()
   if latest is :ceiling(ceiling) { ceiling } else { last_ceiling_in(messages[..messages.size - 1]) }
 }
 
