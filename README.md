@@ -115,9 +115,17 @@ or CSV follows. A shorter `--delay` makes the waits shorter.
 It exits with 1 if its audit finds a broken rule, with 2 for a wrong option, with 3 if it runs out of
 simulated time, and with 102 if memory runs out.
 
-A million rooms on 8 servers take under 30 seconds and about 800 MB. A run's time follows the packets
+A million rooms on 8 servers take under 30 seconds and about 850 MB. A run's time follows the packets
 that it simulates. Those grow quickly when rooms are far from home, as with many servers and no slack,
 or thousands of joins among thousands of rooms.
+
+Joins at a fast `--pace` cost as much, even with few rooms or few joins. Searches get long while the
+circle and the ceilings keep changing under them, and a search can visit a server more than once. Each
+of these fast runs simulates over 100 million packets:
+- `--servers 1 --joins 10000 --messages 100000` has only 100 rooms, and takes under a second. With
+  `--pace 1ms` it takes about 90 seconds, and a message makes up to 4,824 visits.
+- `--servers 1 --rooms 100000 --joins 100` takes about 10 seconds. With `--pace 0s` it takes about
+  three minutes, and one new room makes 221 visits among 101 servers.
 
 ## The code
 
