@@ -3,7 +3,7 @@ part leave_audit, slot_audit
 
 import sorted { SortedSet }
 import ./ceiling { Slack }
-import ./history { History, PostId, equal_histories_have_same_posts }
+import ./history { History, PostId }
 import ./protocol { Answer, Event, Node, Output, Request }
 import ./ring { Ring, ServerId }
 import ./room { RoomId }
@@ -70,7 +70,6 @@ fn Record.check_arrival(edit self, history: History) -> Bool {
   for post in @transcript[expected.size..] { expected.push(post) }
   prove expected.posts() == @transcript
   if history != expected { return false }
-  proof equal_histories_have_same_posts(history, expected)
   @checked = Box.of(history)
   true
 }

@@ -40,8 +40,6 @@ fn History.freeze(edit self) {
 
   var whole = replace(edit self, History {})
   while whole.earlier is some(before) and before.latest.size == whole.latest.size {
-    invariant whole.posts() == old @posts()
-
     whole = History {
       size: whole.size,
       earlier: before.earlier,
@@ -62,13 +60,4 @@ pub fn History.matches(self, posts: [PostId]) -> Bool {
   start = @size - @latest.size
   if @earlier is some(earlier) and not earlier.matches(posts[..start]) { return false }
   @latest == posts[start..]
-}
-
-pub proof fn equal_histories_have_same_posts(a: History, b: History) {
-  require a == b
-  claim a.posts() == b.posts()
-
-  if a.earlier is some(before_a) and b.earlier is some(before_b) {
-    equal_histories_have_same_posts(before_a, before_b)
-  }
 }

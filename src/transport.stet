@@ -154,7 +154,6 @@ fn Wires.transmit(edit self, now: Duration, label: Label<Node>, link: Link<Messa
   message = link.pending(label.number) else return
   for delay in @network.carry(label.from, label.to, now) {
     invariant every other: Label<Node> { @timers(other) >= old @timers(other) }
-    invariant if now <= max_time and old @has_exact_times() { @has_exact_times() }
 
     @schedule(Scheduled { at: now + delay, label, step: :arrive(Box.of(message)) })
   }
@@ -175,8 +174,6 @@ fn Wires.confirm(edit self, now: Duration, label: Label<Node>) {
     invariant every item in @agenda.items() {
       (old self).holds(item) or (item.label == label and item.step is :confirm)
     }
-
-    invariant if now <= max_time and old @has_exact_times() { @has_exact_times() }
 
     @schedule(Scheduled { at: now + delay, label, step: :confirm })
   }
