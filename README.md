@@ -92,6 +92,11 @@ A gateway's first message to a room still walks the whole way, so quiet rooms sa
 by the same rules, but other counts can differ slightly, since the network's faults fall on different
 packets.
 
+Shortcuts can also get more messages refused as too late, since a close that takes one can overtake a
+message that didn't. This run refuses 106 messages, and with `--shortcuts` it refuses 137:
+
+    tmp/main --servers 20 --rooms 100 --opens 2000 --closes 2000 --messages 50000 --slack 0 --loss 40 --seed 3
+
 ### Comparing runs
 
 `--csv` prints just the last table, after any trace. For the rolling replacement above, that's:
