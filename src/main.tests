@@ -155,40 +155,47 @@ test "a chain goes on when the room that its slot was kept for has closed" with 
 
 const outputs = embed "../test/outputs/"
 
-fn expected_output(series: Str, seed: Int) -> Text? {
-  (_, expected) = outputs.first_where(((name, _)) => name == "{series}-{seed}.txt")
-    else panic("the seed has a file")
-  expected.utf8()
-}
-
-// Compares all that a run prints with the file for its series and seed.
-fn expect_output(seed: Int, options: Str = "", series: Str = "seed") {
-  expect output_of("--seed {seed} {options}") == expected_output(series, seed)
+// All that a run should print, from test/outputs/.
+fn saved_output(name: Str) -> Text? {
+  (_, contents) =
+    outputs.first_where(((file, _)) => file == "{name}.txt") else panic("the output has been saved")
+  contents.utf8()
 }
 
 test "an ordinary run's report counts whole chains" with scenarios {
-  with_tool(() => expect_output(4))
+  with_tool(() => {
+    expect output_of("--seed 4") == saved_output("report-of-an-ordinary-run")
+  })
 }
 
 test "a trace shows each slot that's given up" with scenarios {
-  (seed, sizes) = each(
-    (946, "--servers 4 --rooms 4 --closes 2 --joins 0"),   // Its room has closed.
-    (2178, "--servers 4 --rooms 6 --closes 0 --joins 0"),  // Its room is recalled nearer home.
-    (1925, "--servers 3 --rooms 5 --closes 0 --joins 1"),  // The ceiling falls.
-    (55, "--servers 3 --rooms 4 --closes 2 --joins 0"),    // No other room wants it.
+  (how, options) = each(
+    ("as-its-room-closes", "--servers 4 --rooms 4 --closes 2 --joins 0 --seed 946"),
+    ("as-its-room-is-recalled", "--servers 4 --rooms 6 --closes 0 --joins 0 --seed 2178"),
+    ("as-the-ceiling-falls", "--servers 3 --rooms 5 --closes 0 --joins 1 --seed 1925"),
+    ("and-left-free", "--servers 3 --rooms 4 --closes 2 --joins 0 --seed 55"),
   )
-  with_tool(() => expect_output(seed, "{sizes} --opens 0 --messages 0 --slack 0 --trace"))
+  with_tool(() => {
+    output = output_of("{options} --opens 0 --messages 0 --slack 0 --trace")
+    expect output == saved_output("slot-given-up-{how}")
+  })
 }
 
 test "a trace shows no ceiling for a new server until it has heard one" with scenarios {
-  (seed, options) = each(
-    (27, "--servers 2 --rooms 3 --opens 0 --joins 1"),
-    (30, "--servers 2 --rooms 2 --opens 3 --joins 1 --slack 0 --loss 40"),
-    (26, "--servers 1 --rooms 2 --opens 0 --joins 2 --leaves 2"),
+  (name, options) = each(
+    ("newcomer-passes-on-a-pushed-room", "--servers 2 --rooms 3 --opens 0 --joins 1 --seed 27"),
+    (
+      "newcomer-passes-on-a-new-room",
+      "--servers 2 --rooms 2 --opens 3 --joins 1 --slack 0 --loss 40 --seed 30",
+    ),
+    (
+      "newcomers-replace-servers-that-drain",
+      "--servers 1 --rooms 2 --opens 0 --joins 2 --leaves 2 --seed 26",
+    ),
   )
   with_tool(() => {
-    result = run_command("--seed {seed} {options} --closes 0 --messages 0 --trace --csv")
-    expect result.exit_code == 0 and result.stdout == expected_output("joins", seed)
+    result = run_command("{options} --closes 0 --messages 0 --trace --csv")
+    expect result.exit_code == 0 and result.stdout == saved_output(name)
   })
 }
 
@@ -304,13 +311,24 @@ test "with --csv, the trace is the same, and comes first" with scenarios {
 
 test "shortcuts show in the search lengths and the packets" with scenarios {
   flawless = "--pace 1s --loss 0 --duplicates 0 --partitions 0 --delay 1ms"
-  (seed, options) = each(
-    (4, "--servers 3 --rooms 3 --opens 0 --closes 0 --joins 0 --messages 90 {flawless}"),
-    (2, "--servers 3 --rooms 6 --opens 0 --closes 0 --joins 2 --messages 120 {flawless}"),
-    (6, "--servers 4 --rooms 12 --opens 4 --closes 8 --joins 1 --messages 300 {flawless}"),
-    (9, "--servers 3 --rooms 10 --joins 1 --messages 0"),
+  (name, options) = each(
+    (
+      "shortcuts-to-rooms-that-stay",
+      "--servers 3 --rooms 3 --opens 0 --closes 0 --joins 0 --messages 90 --seed 4 {flawless}",
+    ),
+    (
+      "shortcuts-as-servers-join",
+      "--servers 3 --rooms 6 --opens 0 --closes 0 --joins 2 --messages 120 --seed 2 {flawless}",
+    ),
+    (
+      "shortcuts-as-rooms-close",
+      "--servers 4 --rooms 12 --opens 4 --closes 8 --joins 1 --messages 300 --seed 6 {flawless}",
+    ),
+    ("shortcuts-without-messages", "--servers 3 --rooms 10 --joins 1 --messages 0 --seed 9"),
   )
-  with_tool(() => expect_output(seed, "{options} --slack 0 --shortcuts", series: "shortcuts"))
+  with_tool(() => {
+    expect output_of("{options} --slack 0 --shortcuts") == saved_output(name)
+  })
 }
 
 test "with shortcuts, rooms are placed and closed on a busy, faulty network" with scenarios {
