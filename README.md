@@ -143,7 +143,7 @@ of these fast runs simulates over 100 million packets:
 | protocol, room, history, ring | What the nodes say to each other, a room's messages, and the circle |
 | link, transport, network | Ordered, reliable links, and the faulty network under them |
 | cluster, simulation, workload, audit, slot_audit, leave_audit | The simulation, and its check of the rules |
-| main, stats, report, narration | The command |
+| main, options, stats, report, narration | The command |
 
 ## What's proved, and what isn't
 
