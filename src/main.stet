@@ -61,7 +61,7 @@ fn print_results(churn: Mix, world: Simulation) {
   Console.print("The audit found no broken rule.")
 }
 
-fn run_to_exit_code(options: Options, churn: Mix, take world: Simulation) -> u8 {
+pub fn run_to_exit_code(options: Options, churn: Mix, take world: Simulation) -> u8 {
   run(options, churn, edit world) catch e {
     return match e {
       Violation(violation) =>
