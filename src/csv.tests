@@ -46,6 +46,13 @@ test "the last table has just the servers that stay, with the slots dealt among 
   with_tool(() => expect_csv("{arguments} --closes 0", rows))
 }
 
+// Server 3's join reaches the registry before server 2's.
+test "the odd slots go to the servers that were admitted first" with scenarios {
+  arguments =
+    "--servers 1 --joins 2 --rooms 5 --opens 0 --closes 0 --messages 0 --pace 0s --slack 0"
+  with_tool(() => expect_csv("{arguments} --seed 3", "1,1,2,2,0 3,2,2,2,0 2,2,1,1,1"))
+}
+
 fn trace_in(output: Str) -> List<Str> { output.lines().filter(line => line.contains("s  server ")) }
 
 test "with --csv, the trace is the same, and comes first" with scenarios {

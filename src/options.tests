@@ -1,5 +1,5 @@
 import server/scenarios { CommandResult, run_command }
-import ./main { has_line, output_of, with_tool }
+import ./main { output_of, saved_output, with_tool }
 
 test "runs at the edges of the options" with scenarios {
   arguments = each(
@@ -80,7 +80,9 @@ test "any number of steps is allowed at a pace of 0s" {
   }.churn() == Mix { opens: 50, posts: most, closes: 50, joins: most }
 }
 
-test "--help lists --shortcuts" with scenarios {
-  line = "--shortcuts gateways remember where they last found each room"
-  with_tool(() => { expect has_line(run_command("--help").stdout, line) })
+test "--help lists every option" with scenarios {
+  with_tool(() => {
+    result = run_command("--help")
+    expect result.exit_code == 0 and result.stdout == saved_output("help")
+  })
 }

@@ -69,3 +69,10 @@ test "a new room that's parked and then accepted there has visited that server o
     expect has_line(output, "mean 1.50 -") and has_line(output, "longest 2 0")
   })
 }
+
+test "a run with no steps announces no ceiling, and has nothing to count" with scenarios {
+  with_tool(() => {
+    output = output_of("--servers 2 --rooms 0 --messages 0 --joins 0")
+    expect output == saved_output("report-of-a-run-with-no-steps")
+  })
+}

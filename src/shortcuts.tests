@@ -40,3 +40,10 @@ test "with shortcuts, rooms are placed and closed on a busy, faulty network" wit
   )
   with_tool(() => expect_csv("{arguments} --pace 1ms --shortcuts", rows))
 }
+
+test "with shortcuts, every server is replaced while users chat" with scenarios {
+  arguments = "--servers 6 --rooms 90 --opens 30 --closes 0 --joins 5 --leaves 6 --messages 20000"
+    + " --slack 10 --pace 20ms --loss 30 --seed 8 --shortcuts"
+  rows = "11,80,26,26,54 10,0,26,26,28 9,8,26,26,10 8,7,17,27,0 7,25,25,27,0"
+  with_tool(() => expect_csv(arguments, rows))
+}

@@ -99,3 +99,41 @@ test "the trace and the report show a drain" with scenarios {
     expect output.contains(drain) and output.contains(cost)
   })
 }
+
+test "a trace shows each of two drains, and the pulls that follow" with scenarios {
+  with_tool(() => {
+    output = output_of(
+      "--servers 3 --rooms 5 --opens 0 --closes 0 --joins 0 --leaves 2 --messages 0 --pace 1s"
+        + " --loss 0 --duplicates 0 --partitions 0 --delay 1ms --seed 2 --trace"
+    )
+    expect output == saved_output("two-drains-in-turn")
+  })
+}
+
+test "a server may start to drain while the last waits for its final reply" with scenarios {
+  with_tool(() => {
+    output = output_of("--leaves 4 --seed 6 --trace")
+    expect has_line(output, "7.810s server 4 starts to drain")
+    expect has_line(output, "7.811s server 3 leaves")
+  })
+}
+
+test "a trace says that a parked room was passed on" with scenarios {
+  with_tool(() => {
+    output = output_of(
+      "--servers 2 --rooms 2 --opens 0 --closes 0 --joins 0 --messages 0 --slack 0 --seed 17 --trace"
+    )
+    expect output == saved_output("new-room-parked-until-a-ceiling-arrives")
+  })
+}
+
+test "a trace counts a long room's messages each time that it moves" with scenarios {
+  with_tool(() => {
+    result = run_command(
+      "--servers 1 --rooms 1 --opens 0 --closes 0 --joins 3 --leaves 3 --messages 3000 --pace 1s"
+        + " --loss 0 --duplicates 0 --partitions 0 --delay 1ms --trace --csv"
+    )
+    expect result.exit_code == 0
+    expect result.stdout == saved_output("long-room-outlives-three-servers")
+  })
+}

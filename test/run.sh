@@ -36,3 +36,12 @@ check_readme_run() {
 
 check_readme_run 3.34 2,557,532
 check_readme_run 1.27 1,528,692 --shortcuts
+
+# Takes the number of messages that README.md says are refused, and then any other option.
+check_refusals() {
+  check_run 100 --servers 20 --opens 2000 --closes 2000 --messages 50000 --slack 0 --loss 40 --seed 3 $2
+  grep -q "^messages too late for a closed room  *$1\$" out || { cat out; exit 1; }
+}
+
+check_refusals 106
+check_refusals 137 --shortcuts
