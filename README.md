@@ -137,7 +137,7 @@ of these fast runs simulates over 100 million packets:
 | In src/ | |
 |-|-|
 | server, joining, leaving, slots | A server's rules. Start here. |
-| custody | The terms of the proof that a server loses no room or message |
+| server_terms | The terms that a server's claims are stated in |
 | registry, ceiling | The node that counts rooms and servers, announces the ceilings and gives leaves their turns |
 | gateway | The nodes that users talk to, and their shortcuts |
 | protocol, room, history, ring | What the nodes say to each other, a room's messages, and the circle |

@@ -3,7 +3,7 @@
 // A room travels only between neighbors, and so does all news of it. As links keep their order, a
 // server always knows which rooms are beyond it: those that it passed on, and that haven't come
 // back or been reported closed. These memories form a trail from each room's home to its host.
-part custody, joining, leaving
+part joining, leaving, server_terms
 
 import ./history { PostId }
 import ./protocol { Answer, ChainStep, Message, Outcome, Output, Search, ToServer, Welcome }
@@ -133,57 +133,6 @@ fn Server.step_of_slot_freed_by(self, message: ToServer) -> ChainStep {
     :recall(id, _) | :forget(id) => @slots.incoming.get(id) else 1
     else => 1
   }
-}
-
-spec fn Server.has_no_unused_vacancy(self) -> Bool {
-  @slots.hosted.size + @slots.incoming.size == @slots.ceiling or @slots.waiting.size == 0
-}
-
-// The step of the slot that's kept for a room, if the message says that the room won't be coming.
-// A server with a parked room is left out, since that room could take the slot and then close.
-spec fn Server.step_changing_hands(self, message: ToServer) -> ChainStep? {
-  :forget(id) | :recall(id, _) = message else return none
-  if @slots.hosted.has(id) or not @parked.is_empty() or not @has_no_unused_vacancy() { return none }
-  @slots.incoming.get(id)
-}
-
-spec fn Server.acknowledgment_of(self, message: ToServer) -> Message? {
-  :search(search) = message else return none
-  room = try @slots.hosted.get(search.request.room)
-  if search.request.action is not :post(_) or @backlog is not none or @is_out_of_circle() {
-    return none
-  }
-
-  :to_gateway(
-    search.request.gateway,
-    :answer(Answer { search, outcome: :posted(room.history.size) }, @id),
-  )
-}
-
-spec fn keeps_answers(before: Output, after: Output) -> Bool {
-  every sent in before.messages {
-    if sent is :to_gateway(_, _) { after.messages.has(sent) }
-  }
-}
-
-spec fn newly_kept_slots_have(step: ChainStep, before: Slots, after: Slots) -> Bool {
-  every id: RoomId {
-    if after.incoming.has(id) and not before.incoming.has(id) { after.incoming.get(id) == step }
-  }
-}
-
-// The ceiling that limits the slots, or for a new server, the one that its backlog will give it.
-spec fn Server.last_ceiling(self) -> Int {
-  if @backlog is some(backlog) {
-    last_ceiling_in(backlog) else @slots.ceiling
-  } else {
-    @slots.ceiling
-  }
-}
-
-spec fn last_ceiling_in(messages: [ToServer]) -> Size? {
-  latest = try messages.last()
-  if latest is :ceiling(ceiling) { ceiling } else { last_ceiling_in(messages[..messages.size - 1]) }
 }
 
 // Returns true if the server has joined, and has no part in a move or a leave that's under way.
