@@ -43,6 +43,7 @@ pub fn Server.new(
   Server { id, slots: Slots(ceiling), predecessor, successor }
 }
 
+// The one way in to a server. Its claims are stated in the terms of server_terms.stet.
 pub fn Server.handle(edit self, take message: ToServer, edit out: Output) {
   require @backlog is none or message is not :drain(_)
 
@@ -61,23 +62,31 @@ pub fn Server.handle(edit self, take message: ToServer, edit out: Output) {
     else => old @last_ceiling()
   }
 
+  // A new server leaves its slots alone until it's welcomed.
   claim (@backlog is none) == old (@backlog is none or message is :welcome(_))
   claim if @backlog is not none { identical(@slots, old @slots) }
 
   // A slot that changes hands keeps its step.
-  spec passed_step = old @step_changing_hands(message)
-  claim if passed_step is some(step) { newly_kept_slots_have(step, old @slots, @slots) }
+  claim if old @step_changing_hands(message) is some(step) {
+    newly_kept_slots_have(step, old @slots, @slots)
+  }
 
   // A message that finds its room is acknowledged at once, with no further visit.
-  spec acknowledgment = old @acknowledgment_of(message)
-  claim if acknowledgment is some(reply) { out.messages.has(reply) }
+  claim if old @acknowledgment_of(message) is some(reply) { out.messages.has(reply) }
 
   if edit @backlog is some(backlog) and message is not :welcome(_) {
     backlog.push(message)
     return
   }
 
-  var vacancy_step = @step_of_slot_freed_by(message)
+  vacancy_step = @step_of_slot_freed_by(message)
+  @act_on(message, edit out)
+  @go_on_leaving(edit out)
+  @fill_vacancies(vacancy_step, edit out)
+  @withhold(edit out)
+}
+
+fn Server.act_on(edit self, take message: ToServer, edit out: Output) {
   match take message {
     :search(search) if @is_out_of_circle() => out.tell(@successor, :search(search.onward()))
     :search(search) => @route(search, edit out)
@@ -100,62 +109,6 @@ pub fn Server.handle(edit self, take message: ToServer, edit out: Output) {
     :resume(leaver) => @resume(leaver, edit out)
     :done => @count_reply()
   }
-
-  @go_on_leaving(edit out)
-  while @slots.reserve_vacancy(vacancy_step) is some(id) {
-    invariant every item: Item {
-      balances(old @account(out, item), copies_carried(old message, item), @account(out, item))
-    }
-
-    invariant if acknowledgment is some(reply) { out.messages.has(reply) }
-    invariant if passed_step is some(step) {
-      @parked.is_empty()
-        and newly_kept_slots_have(step, old @slots, @slots)
-        and (@has_no_unused_vacancy()
-          or (vacancy_step == step and @slots.load() + 1 == @slots.ceiling))
-    }
-
-    out.events.push(:reserved(id))
-    @recall(id, vacancy_step, edit out)
-
-    // Any further vacancy is from a higher ceiling, or from a parked room that closed on arrival.
-    vacancy_step = 1
-  }
-
-  @withhold(edit out)
-}
-
-// A pull frees a slot for the next step of its chain, and a slot that was only kept keeps its step.
-// Any other slot starts a chain.
-fn Server.step_of_slot_freed_by(self, message: ToServer) -> ChainStep {
-  match message {
-    :recall(id, step) if @slots.hosted.has(id) => step + 1
-    :recall(id, _) | :forget(id) => @slots.incoming.get(id) else 1
-    else => 1
-  }
-}
-
-// Returns true if the server has joined, and has no part in a move or a leave that's under way.
-pub fn Server.is_idle(self) -> Bool {
-  @backlog is none
-    and @slots.incoming.is_empty()
-    and @recalled.is_empty()
-    and @promised.is_empty()
-    and @parked.is_empty()
-    and @leave is none
-    and @hold is none
-}
-
-fn Server.is_home_of(self, id: RoomId) -> Bool {
-  Arc { after: @predecessor.position, through: @id.position }.has(id.position)
-}
-
-fn Server.ends_lap_of(self, id: RoomId) -> Bool {
-  Arc { after: @id.position, through: @successor.position }.has(id.position)
-}
-
-fn Server.has_passed(self, id: RoomId) -> Bool {
-  @slots.waiting.has(id) or @slots.incoming.has(id) or @promised.has(id)
 }
 
 // Follows the room's trail. A search that's off the trail goes back toward the room's home, since
@@ -267,6 +220,44 @@ fn Server.forget(edit self, id: RoomId, edit out: Output) {
   if not @is_home_of(id) { out.tell(@predecessor, :forget(id)) }
 }
 
+// Keeps each free slot for the best room that's waiting, and asks for that room. The first slot
+// belongs to `first_step` of a chain.
+fn Server.fill_vacancies(edit self, first_step: ChainStep, edit out: Output) {
+  claim every item: Item { balances(old @account(out, item), 0, @account(out, item)) }
+  claim @has_no_unused_vacancy() and keeps_answers(old out, out)
+  claim identical(@backlog, old @backlog) and @slots.ceiling == old @slots.ceiling
+
+  spec has_one_vacancy = old (@parked.is_empty() and @slots.load() + 1 == @slots.ceiling)
+  claim if has_one_vacancy { newly_kept_slots_have(first_step, old @slots, @slots) }
+  claim if old @has_no_unused_vacancy() { identical(@slots.incoming, old @slots.incoming) }
+
+  var step = first_step
+  while @slots.reserve_vacancy(step) is some(id) {
+    invariant if has_one_vacancy {
+      @parked.is_empty()
+        and newly_kept_slots_have(first_step, old @slots, @slots)
+        and (@has_no_unused_vacancy()
+          or (step == first_step and @slots.load() + 1 == @slots.ceiling))
+    }
+
+    out.events.push(:reserved(id))
+    @recall(id, step, edit out)
+
+    // Any further vacancy is from a higher ceiling, or from a parked room that closed on arrival.
+    step = 1
+  }
+}
+
+// A pull frees a slot for the next step of its chain, and a slot that was only kept keeps its step.
+// Any other slot starts a chain.
+fn Server.step_of_slot_freed_by(self, message: ToServer) -> ChainStep {
+  match message {
+    :recall(id, step) if @slots.hosted.has(id) => step + 1
+    :recall(id, _) | :forget(id) => @slots.incoming.get(id) else 1
+    else => 1
+  }
+}
+
 // Asks for a room that's beyond this server. It's asked for only once, so it comes back only once.
 // One that's beyond the end of its lap is with a server that's leaving, and comes back unasked.
 fn Server.recall(edit self, id: RoomId, step: ChainStep, edit out: Output) {
@@ -343,4 +334,27 @@ fn Server.adopt_ceiling(edit self, ceiling: Size, edit out: Output) {
   }
 
   @slots.set_ceiling(ceiling)
+}
+
+// Returns true if the server has joined, and has no part in a move or a leave that's under way.
+pub fn Server.is_idle(self) -> Bool {
+  @backlog is none
+    and @slots.incoming.is_empty()
+    and @recalled.is_empty()
+    and @promised.is_empty()
+    and @parked.is_empty()
+    and @leave is none
+    and @hold is none
+}
+
+fn Server.is_home_of(self, id: RoomId) -> Bool {
+  Arc { after: @predecessor.position, through: @id.position }.has(id.position)
+}
+
+fn Server.ends_lap_of(self, id: RoomId) -> Bool {
+  Arc { after: @id.position, through: @successor.position }.has(id.position)
+}
+
+fn Server.has_passed(self, id: RoomId) -> Bool {
+  @slots.waiting.has(id) or @slots.incoming.has(id) or @promised.has(id)
 }
