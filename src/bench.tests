@@ -30,29 +30,29 @@ pub fn Bench.send(edit self, server: Size, take message: ToServer) {
 }
 
 pub fn Bench.settle(edit self) {
-  while @in_flight.pop_front() is some(message) { _ = @deliver(message) }
-  @switch_off_leaver()
+  while @in_flight.pop_front() is some(message) { @switch_off_if_left(@deliver(message)) }
 }
 
-fn Bench.switch_off_leaver(edit self) {
-  if @leaver is some(id) and @servers[id].has_left() {
+fn Bench.switch_off_if_left(edit self, out: Output) {
+  if out.server_that_left() is some(id) {
     _ = @servers.swap_remove(id)
     @leaver = none
   }
 }
 
+// The bench stands in for the gateways and the registry.
 fn Bench.deliver(edit self, message: Message) -> Output {
-  @stats.observe_delivery(message)
+  var out = Output { node: message.recipient() }
   if message is :to_gateway(_, :answer(answer, _)) {
     @answers.push(answer)
-    @stats.observe(:answered(answer))
+    out.events.push(:answered(answer))
   }
 
-  var out = Output { node: message.recipient() }
   if message is :to_registry(:gone(id)) { out.tell(id, :done) }
   if message is :to_server(id, body) { @servers[id].handle(body, edit out) }
   for next in out.messages { @in_flight.push_back(next) }
-  for event in out.events { @stats.observe(event) }
+  @stats.observe_delivery(message)
+  for event in out.events { @stats.observe(0s, out.node, event) }
   @events.extend(out.events)
   out
 }
@@ -84,6 +84,7 @@ pub fn Bench.join(edit self, number: Size, ceiling: Size) {
 // Starts a server's leave, and leaves it to `settle`.
 pub fn Bench.drain(edit self, number: Size) {
   @leaver = at(number)
+  @stats.observe(0s, :server(at(number)), :leaving(:asked))
   @send(number, :drain(0))
 }
 
@@ -143,7 +144,7 @@ pub fn churn(changes: [(Change, FewDeliveries)], watch: fn(Server, ToServer, Out
       message = ring.in_flight.pop_front() else break
       out = ring.deliver(message)
       if message is :to_server(id, body) { watch(ring.servers[id], body, out) }
-      ring.switch_off_leaver()
+      ring.switch_off_if_left(out)
     }
   }
 }

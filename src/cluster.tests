@@ -12,7 +12,7 @@ fn Cluster.settle(edit self, start: Output) {
     next = in_flight.remove(0)
     out = @deliver(next)
     in_flight += out.messages
-    if out.node is :server(id) and @servers[id].has_left() { _ = @switch_off(id) }
+    if out.server_that_left() is some(id) { _ = @switch_off(id) }
   }
 }
 

@@ -22,8 +22,6 @@ type Leave { gateways: Size, stage: Stage = :draining, replies_due: Size = 0 }
 // Messages for a new neighbor, which mustn't overtake those that went by way of the old one.
 type Hold { neighbor: ServerId, messages: List<ToServer> = [] }
 
-pub fn Server.has_left(self) -> Bool { @leave?.stage == :gone }
-
 // Returns true if the server has no slot in use, and holds no room or request.
 pub fn Server.is_empty(self) -> Bool {
   @slots.load() == 0 and @parked.is_empty() and @backlog is none and @hold is none

@@ -103,3 +103,8 @@ pub data Output { node: Node, messages: List<Message> = [], events: List<Event> 
 pub fn Output.tell(edit self, server: ServerId, take message: ToServer) {
   @messages.push(:to_server(server, message))
 }
+
+// Returns the server if this was the end of its leave, so that it can be switched off.
+pub fn Output.server_that_left(self) -> ServerId? {
+  if @node is :server(id) and @events.any(event => event is :leaving(:gone)) { id } else { none }
+}

@@ -31,7 +31,7 @@ fn index_of(node: Node) -> u8 { u8(nodes.find(node) else panic("every node is li
 fn World.absorb(edit self, out: Output) {
   @audit.observe(out)
   for message in out.messages { @in_flight.push(InFlight { from: out.node, message }) }
-  if out.events.has(:leaving(:gone)) and out.node is :server(id) {
+  if out.server_that_left() is some(id) {
     is_quiet =
       @in_flight.all(sent => sent.from != out.node and sent.message.recipient() != out.node)
     @audit.check_switched_off(@cluster.switch_off(id), is_quiet)

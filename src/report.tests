@@ -1,5 +1,5 @@
 import server/scenarios
-import ./bench { Bench }
+import ./bench { Bench, at }
 import ./main { has_line, output_of, saved_output, with_tool }
 import ./room { RoomId }
 
@@ -21,7 +21,8 @@ test "the loads show where rooms are, and where they would be with no ceiling" {
 test "long chains share rows, and each pull is in just one" {
   var stats = Stats()
   for step in 1..=9 {
-    stats.observe(:left(RoomId { priority: 1, number: step, position: 0 }, :recalled(step)))
+    room = RoomId { priority: 1, number: step, position: 0 }
+    stats.observe(0s, :server(at(1)), :left(room, :recalled(step)))
   }
 
   expect histogram_rows([stats.pulls]).map(cells => cells.join(": "))

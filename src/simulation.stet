@@ -8,7 +8,7 @@ import ./ceiling { Slack }
 import ./cluster { Cluster }
 import ./narration
 import ./network { Faults }
-import ./protocol { Action, Message, Node, Output, Request }
+import ./protocol { Action, Event, Message, Node, Output, Request }
 import ./ring { Position, ServerId }
 import ./room { RoomId }
 import ./stats { Stats }
@@ -142,33 +142,35 @@ fn Simulation.deliver(edit self, take message: Message) {
   @absorb(@cluster.deliver(message))
 }
 
+// Acts on all that came of running one node.
 fn Simulation.absorb(edit self, take out: Output) {
   claim if succeeds {
     Audit.observe returned _ and Audit.check_switched_off never failed
   }
 
-  var has_left = false
-  for event in out.events {
-    if @setup.is_traced and narration.line(@transport.now, out.node, event) is some(line) {
-      Console.print(line)
-    }
-
-    @stats.observe(event)
-    if event is :leaving(milestone) and out.node is :server(id) {
-      @stats.observe_leave(@transport.now, id, milestone)
-      has_left = milestone is :gone
-    }
-
-    if event is :answered(answer) and answer.outcome is :opened {
-      @usable_rooms.push(answer.search.request.room)
-    }
-  }
-
+  // The audit comes after the trace, so that a trace shows the event that broke a rule.
+  for event in out.events { @note(out.node, event) }
   @audit.observe(out)
+
+  leaver = out.server_that_left()
   for message in take out.messages { @transport.send(out.node, message.recipient(), message) }
-  if has_left and out.node is :server(id) {
-    @audit.check_switched_off(@cluster.switch_off(id), @transport.is_quiet_at(out.node))
+  if leaver is some(id) { @switch_off(id) }
+}
+
+// Tells the trace, the counts and the users.
+fn Simulation.note(edit self, node: Node, event: Event) {
+  if @setup.is_traced and narration.line(@transport.now, node, event) is some(line) {
+    Console.print(line)
   }
+
+  @stats.observe(@transport.now, node, event)
+  if event is :answered(answer) and answer.outcome is :opened {
+    @usable_rooms.push(answer.search.request.room)
+  }
+}
+
+fn Simulation.switch_off(edit self, id: ServerId) {
+  @audit.check_switched_off(@cluster.switch_off(id), @transport.is_quiet_at(:server(id)))
 }
 
 pub spec fn audit_has_failed() -> Bool {

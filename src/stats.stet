@@ -1,5 +1,5 @@
 // Counts searches, moves and drains, for the report.
-import ./protocol { Answer, Event, Message, Milestone }
+import ./protocol { Answer, Event, Message, Milestone, Node }
 import ./ring { ServerId }
 import ./room { RoomId }
 
@@ -57,18 +57,19 @@ pub fn Stats.observe_delivery(edit self, message: Message) {
   }
 }
 
-pub fn Stats.observe(edit self, event: Event) {
+pub fn Stats.observe(edit self, now: Duration, node: Node, event: Event) {
   match event {
     :accepted(room) => if @unplaced.swap_remove(room.id) is some(visits) { @placements.add(visits) }
     :answered(answer) => if answer.search.request.action is :post(_) { @count_post(answer) }
     :left(_, :recalled(step)) => @pulls.add(step)
     :left(_, :evicted) => @evictions += 1
-    :submitted(_) | :left(_, :closed) | :appended(_, _) | :leaving(_) => {}
+    :leaving(milestone) => if node is :server(id) { @time_drain(now, id, milestone) }
+    :submitted(_) | :left(_, :closed) | :appended(_, _) => {}
     :new_ceiling(_) | :passed(_) | :reserved(_) | :unreserved(_) => {}
   }
 }
 
-pub fn Stats.observe_leave(edit self, now: Duration, server: ServerId, milestone: Milestone) {
+fn Stats.time_drain(edit self, now: Duration, server: ServerId, milestone: Milestone) {
   match milestone {
     :asked => @drains[server] = Drain { asked_at: now }
     :draining(rooms) => @drains[server].rooms = rooms
