@@ -4,7 +4,7 @@ part leave_audit, slot_audit
 import sorted { SortedSet }
 import ./ceiling { Slack }
 import ./history { History, PostId }
-import ./protocol { Answer, Event, Node, Output, Request }
+import ./protocol { Answer, Event, Milestone, Node, Output, Request }
 import ./ring { Ring, ServerId }
 import ./room { RoomId }
 import ./server { Server }
@@ -80,9 +80,7 @@ pub type Audit {
   ledgers: Map<ServerId, Ledger>,
   rooms: Map<RoomId, Record> = Map(),
   unanswered: Set<Request> = Set(),
-  asked: Set<ServerId> = Set(),     // These are still to leave.
-  draining: Set<ServerId> = Set(),  // the ones among them that have started
-  gone: Set<ServerId> = Set(),
+  leavers: Map<ServerId, Progress> = Map(),  // every server that has been asked to leave
 }
 
 pub fn Audit.new(servers: [ServerId]) -> Audit {
@@ -90,18 +88,12 @@ pub fn Audit.new(servers: [ServerId]) -> Audit {
 }
 
 pub fn Audit.observe(edit self, out: Output) {
-  if not @gone.is_empty() { @check_none_is_gone(out) }
+  @check_none_is_gone(out)
   if out.events.is_empty() { return }
-  if out.node is :server(server) {
-    // A server may be asked before it's welcomed, which is too soon for it to have a ledger.
-    if out.events is [:leaving(:asked)] {
-      @asked.add(server)
-    } else {
-      @check_server_step(server, out.events)
-    }
-  } else {
-    for event in out.events { @check_event(out.node, event) }
-  }
+  for event in out.events { @check_event(out.node, event) }
+
+  // A server has to fit a new ceiling only once it has done all that it does on one message.
+  if out.node is :server(server) { @check_load(server) }
 }
 
 fn Audit.check_event(edit self, node: Node, event: Event) {
@@ -111,13 +103,13 @@ fn Audit.check_event(edit self, node: Node, event: Event) {
       if request.action is :open { @rooms[request.room] = Record {} }
     }
     :answered(answer) => @check_answer(answer)
-    // in slot_audit.stet
-    :new_ceiling(_) | :passed(_) | :reserved(_) | :unreserved(_) | :leaving(_) => {}
+    :new_ceiling(_) | :passed(_) | :reserved(_) | :unreserved(_) => @check_slot_event(node, event)
     :accepted(room) => {
       edit record = @rooms[room.id]
       if record.whereabouts != :traveling { fail Violation.room(room.id, :two_hosts) }
       if not record.check_arrival(room.history) { fail Violation.room(room.id, :history_changed) }
       record.whereabouts = :hosted(node)
+      @check_slot_event(node, event)
     }
     :appended(id, post) => {
       @check_host(id, node)
@@ -126,7 +118,9 @@ fn Audit.check_event(edit self, node: Node, event: Event) {
     :left(id, departure) => {
       @check_host(id, node)
       @rooms[id].whereabouts = if departure is :closed { :closed } else { :traveling }
+      @check_slot_event(node, event)
     }
+    :leaving(milestone) => @check_milestone(node, milestone)
   }
 }
 
@@ -152,7 +146,7 @@ fn Audit.check_answer(edit self, answer: Answer) {
 // Checks the servers' own state, once no message is on its way.
 pub fn Audit.check_at_rest(self, servers: Map<ServerId, Server>, slack: Slack) {
   if @unanswered.keys().first() is some(request) { fail Violation.room(request.room, :no_answer) }
-  if @asked.keys().first() is some(id) { fail Violation.server(id, :unfinished) }
+  @check_all_leavers_are_gone()
   for id, server in servers {
     if not server.is_idle() { fail Violation.server(id, :unfinished) }
   }

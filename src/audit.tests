@@ -384,6 +384,12 @@ test "the audit notices a server that drains unasked, or while no other is ready
   expect audit.sees(2, drain) fails Violation.server(at(2), :last_to_serve)
 }
 
+test "the audit notices a server that starts to drain twice, even if it's asked again" {
+  var audit = with_first_draining()
+  if each(true, false) { audit.sees(1, [asked]) }
+  expect audit.sees(1, drain) fails Violation.server(at(1), :unasked)
+}
+
 test "the audit notices a draining server whose ceiling doesn't fall to 0, or doesn't stay there" {
   var audit = with_ceilings([1, 1])
   audit.sees(1, [asked])

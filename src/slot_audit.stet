@@ -33,7 +33,10 @@ type Ledger {
 
 fn Ledger.load(self) -> Int { @hosted.size + @kept.size }
 
-fn Audit.add_server(edit self, server: ServerId) {
+// A new server gets its ledger when it first deals with slots, which is after its welcome.
+fn Audit.ensure_ledger(edit self, server: ServerId) {
+  if @ledgers.has(server) { return }
+
   // A room that's beyond the new position has got at least as far as the next server.
   next = @ledgers[@ring.successor(server)]
   var ledger = Ledger {}
@@ -45,17 +48,11 @@ fn Audit.add_server(edit self, server: ServerId) {
   @ledgers[server] = ledger
 }
 
-// Checks all that a server did on one message. Only then does it have to fit a new ceiling.
-fn Audit.check_server_step(edit self, server: ServerId, events: [Event]) {
-  if not @ledgers.has(server) { @add_server(server) }
-  for event in events {
-    @check_event(:server(server), event)
-    @check_slot_event(server, event)
-  }
-
-  ledger = @ledgers[server]
+// A server may be asked to leave before it's welcomed, which is too soon for it to have a ledger.
+fn Audit.check_load(self, server: ServerId) {
+  ledger = @ledgers.get(server) else return
   if ledger.load() > ledger.ceiling { fail Violation.server(server, :over_ceiling) }
-  if not @draining.is_empty() and @draining.has(server) and ledger.ceiling > 0 {
+  if ledger.ceiling > 0 and @leavers.get(server) == :draining {
     fail Violation.server(server, :not_drained)
   }
 
@@ -64,10 +61,11 @@ fn Audit.check_server_step(edit self, server: ServerId, events: [Event]) {
   }
 }
 
-fn Audit.check_slot_event(edit self, server: ServerId, event: Event) {
+fn Audit.check_slot_event(edit self, node: Node, event: Event) {
+  :server(server) = node else panic("only a server has slots")
+  @ensure_ledger(server)
   match event {
-    :submitted(_) | :answered(_) | :appended(_, _) | :leaving(:asked | :gone) => {}
-    :leaving(:draining(_)) => @check_drain(server)
+    :submitted(_) | :answered(_) | :appended(_, _) | :leaving(_) => {}
     :new_ceiling(ceiling) => @ledgers[server].ceiling = ceiling
     :passed(id) => {
       ledger = @ledgers[server]
