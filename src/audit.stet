@@ -103,7 +103,8 @@ fn Audit.check_event(edit self, node: Node, event: Event) {
       if request.action is :open { @rooms[request.room] = Record {} }
     }
     :answered(answer) => @check_answer(answer)
-    :new_ceiling(_) | :passed(_) | :reserved(_) | :unreserved(_) => @check_slot_event(node, event)
+    :new_ceiling(_) | :passed(_) | :slot_kept(_) | :slot_given_up(_) =>
+      @check_slot_event(node, event)
     :accepted(room) => {
       edit record = @rooms[room.id]
       if record.whereabouts != :traveling { fail Violation.room(room.id, :two_hosts) }

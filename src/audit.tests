@@ -65,7 +65,7 @@ fn lobby_with(posts: [PostId]) -> Room {
 // Server 1 pushes the lobby onward, and gets this room back.
 fn Audit.sees_move(edit self, arrival: Room) {
   @sees(1, [:new_ceiling(0), :left(lobby, :evicted)])
-  @sees(1, [:new_ceiling(1), :reserved(lobby), :accepted(arrival)])
+  @sees(1, [:new_ceiling(1), :slot_kept(lobby), :accepted(arrival)])
 }
 
 type Damage = dropped | added | replaced | swapped
@@ -163,7 +163,7 @@ test "at rest, the audit notices a host whose room has other messages than it sa
 
 test "at rest, the audit notices a room that left its host and never arrived" {
   var (audit, bench) = with_annex_displaced()
-  audit.sees(1, [:new_ceiling(2), :reserved(annex)])
+  audit.sees(1, [:new_ceiling(2), :slot_kept(annex)])
   audit.sees(2, [:left(annex, :recalled(1))])
   expect audit.check_at_rest(bench.servers, 0) fails Violation.room(annex, :lost)
 }
@@ -230,13 +230,13 @@ fn with_two_overflowed() -> Audit {
 // The same, once the lobby has closed and server 1 keeps its slot for the annex.
 fn with_annex_recalled() -> Audit {
   var audit = with_two_overflowed()
-  audit.sees(1, [:left(lobby, :closed), :reserved(annex)])
+  audit.sees(1, [:left(lobby, :closed), :slot_kept(annex)])
   audit
 }
 
 test "the audit notices a vacancy that goes to a lower priority, or to no room" {
   var audit = with_two_overflowed()
-  choice: List<Event> = each([:reserved(attic)], [])
+  choice: List<Event> = each([:slot_kept(attic)], [])
   problem: RoomProblem = if choice.is_empty() { :not_pulled_home } else { :passed_over }
   expect audit.sees(1, [Event.left(lobby, :closed)] + choice) fails Violation.room(annex, problem)
 }
@@ -253,10 +253,10 @@ test "the audit notices a new room that takes a vacancy ahead of a better one" {
 
 test "the audit knows which rooms passed a new server's position before it joined" {
   var audit = with_two_overflowed()
-  expect audit.sees(2, [:new_ceiling(1), :reserved(attic)]) fails Violation.room(
+  expect audit.sees(2, [:new_ceiling(1), :slot_kept(attic)]) fails Violation.room(
     annex, :passed_over,
   )
-  expect audit.sees(4, [:new_ceiling(1), :reserved(attic)]) fails Violation.server(_, :stale_room)
+  expect audit.sees(4, [:new_ceiling(1), :slot_kept(attic)]) fails Violation.server(_, :stale_room)
 }
 
 test "the audit knows that a room overflowed past a server that never said so, or lies past zero" {
@@ -280,22 +280,22 @@ test "the audit counts a room that was passed or pushed on, before it arrives an
 test "the audit lets a server choose a room that has just closed, or skip it" {
   var audit = with_two_overflowed()
   audit.sees(5, [:left(annex, :closed)])
-  expect audit.sees(1, [:new_ceiling(2), :reserved(each(annex, attic))]) succeeds
+  expect audit.sees(1, [:new_ceiling(2), :slot_kept(each(annex, attic))]) succeeds
 }
 
 test "the audit lets a recalled room be skipped only until it overflows again" {
   var audit = with_annex_recalled()
-  audit.sees(2, [:new_ceiling(1), :reserved(attic)])
+  audit.sees(2, [:new_ceiling(1), :slot_kept(attic)])
   audit.sees(5, [:left(annex, :recalled(1))])
-  audit.sees(1, [:new_ceiling(0), :unreserved(annex), :passed(annex)])
+  audit.sees(1, [:new_ceiling(0), :slot_given_up(annex), :passed(annex)])
   audit.sees(2, [:passed(annex)])
   expect audit.sees(2, [:new_ceiling(2)]) fails Violation.room(annex, :not_pulled_home)
 }
 
 test "the audit counts a room again once it has lost the slot that was kept for it" {
   var audit = with_annex_recalled()
-  audit.sees(1, [:new_ceiling(0), :unreserved(annex)])
-  expect audit.sees(1, [:new_ceiling(1), :reserved(attic)]) fails Violation.room(
+  audit.sees(1, [:new_ceiling(0), :slot_given_up(annex)])
+  expect audit.sees(1, [:new_ceiling(1), :slot_kept(attic)]) fails Violation.room(
     annex, :passed_over,
   )
 }
@@ -305,7 +305,7 @@ test "the audit notices a load beyond the ceiling, counting rooms on their way i
   late = RoomId { ..annex, number: 3 }
   events: List<Event> = each(
     [:new_ceiling(0)],
-    [:reserved(attic), :new_ceiling(2)],
+    [:slot_kept(attic), :new_ceiling(2)],
     [:submitted(asking(:open, late)), :accepted(Room(late)), :new_ceiling(2)],
   )
   expect audit.sees(1, events) fails Violation.server(_, :over_ceiling)
@@ -316,7 +316,7 @@ test "the audit notices a room that's refused a slot, or loses one, for no reaso
   late = RoomId { ..annex, number: 3, position: 5 }
   step: (Size, List<Event>) = each(
     (1, [:passed(annex)]),
-    (1, [:unreserved(annex)]),
+    (1, [:slot_given_up(annex)]),
     (3, [:left(attic, :evicted)]),
     (3, [:left(attic, :recalled(1))]),
     (5, [:submitted(asking(:open, late)), :new_ceiling(2), :passed(late)]),
@@ -328,7 +328,7 @@ test "the audit notices a slot that's kept twice, or given up and never kept" {
   var audit = with_annex_recalled()
   expect audit.sees(
     1,
-    each([Event.new_ceiling(2), :reserved(annex)], [:new_ceiling(0), :unreserved(attic)]),
+    each([Event.new_ceiling(2), :slot_kept(annex)], [:new_ceiling(0), :slot_given_up(attic)]),
   ) fails Violation.server(_, :stale_room)
 }
 

@@ -19,8 +19,8 @@ fn Labels.take_free(edit self) -> ChainStep { @free.pop() else panic("a slot is 
 fn Labels.follow(edit self, event: Event) {
   match event {
     :new_ceiling(ceiling) => @ceiling = ceiling
-    :reserved(id) => @kept[id] = @take_free()
-    :unreserved(id) => @free.push(@kept.swap_remove(id) else panic("a slot was kept"))
+    :slot_kept(id) => @kept[id] = @take_free()
+    :slot_given_up(id) => @free.push(@kept.swap_remove(id) else panic("a slot was kept"))
     :accepted(room) => {
       if @kept.swap_remove(room.id) is none { _ = @take_free() }
       @hosted += 1
@@ -60,7 +60,7 @@ fn Labels.check(edit self, message: ToServer, out: Output) {
   if message is :resume(_) { @wanted.clear() }
   if message is :recall(id, step) { @wanted.add((id, step)) }
   for event in out.events {
-    if event is :reserved(id) and @kept.get(id) is some(step) { @wanted.add((id, step)) }
+    if event is :slot_kept(id) and @kept.get(id) is some(step) { @wanted.add((id, step)) }
   }
 }
 

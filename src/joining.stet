@@ -37,7 +37,7 @@ fn Server.make_way(edit self, newcomer: ServerId, edit out: Output) {
 
 fn Server.splice(edit self, newcomer: ServerId, edit out: Output) {
   predecessor = replace(edit @predecessor, newcomer)
-  known = @slots.hosted.keys() + @slots.incoming.keys() + @slots.waiting.keys()
+  known = @slots.hosted.keys() + @slots.kept.keys() + @slots.waiting.keys()
   welcome = Welcome {
     predecessor,
     successor: @id,
@@ -67,11 +67,7 @@ fn Server.start_serving(edit self, welcome: Welcome, edit out: Output) {
     invariant @backlog is none and ceiling == last_ceiling_in(heard[..index])
     invariant @slots.ceiling == old @slots.ceiling
     invariant every item: Item {
-      balances(
-        old @account(out, item),
-        -copies_backlogged(heard[index..], item),
-        @account(out, item),
-      )
+      balances(old @account(out, item), -copies_queued(heard[index..], item), @account(out, item))
     }
 
     if message is :ceiling(latest) { ceiling = latest } else { @handle(message, edit out) }

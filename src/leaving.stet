@@ -63,7 +63,7 @@ fn Server.go_on_leaving(edit self, edit out: Output) {
     }
     :bypassing => {
       // The laps that ended here now end at the predecessor, which expects these rooms unasked.
-      for id in @parked.keys() { @give_up(id, 1, edit out) }
+      for id in @parked.keys() { @answer_recall(id, 1, edit out) }
       out.tell(@successor, :unsplice(@predecessor))
       @enter(:unsplicing)
     }
@@ -114,11 +114,7 @@ fn Server.resume(edit self, leaver: ServerId, edit out: Output) {
   spec held = messages
   for index, message in take messages {
     invariant every item: Item {
-      balances(
-        old @account(out, item),
-        -copies_backlogged(held[index..], item),
-        @account(out, item),
-      )
+      balances(old @account(out, item), -copies_queued(held[index..], item), @account(out, item))
     }
 
     out.tell(neighbor, message)

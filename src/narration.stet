@@ -10,8 +10,8 @@ fn deed(event: Event) -> Text? {
   match event {
     :new_ceiling(ceiling) => "has a ceiling of {ceiling}"
     :passed(id) => "is full, and passes on {id}"
-    :reserved(id) => "keeps a slot for {id}"
-    :unreserved(id) => "gives up its slot for {id}"
+    :slot_kept(id) => "keeps a slot for {id}"
+    :slot_given_up(id) => "gives up its slot for {id}"
     :accepted(room) => "accepts {room.id} with {room.history.size.with_noun("message", "messages")}"
     :left(id, :closed) => "closes {id}"
     :left(id, :evicted) => "pushes {id} onward"

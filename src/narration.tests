@@ -53,6 +53,6 @@ test "the trace alone tells which rooms each server hosts or keeps a slot for" (
 
     reader = readers.get("{server.id.number}") else Reader {}
     expect reader.hosted == ranks(server.slots.hosted.keys())
-    expect reader.kept == ranks(server.slots.incoming.keys())
+    expect reader.kept == ranks(server.slots.kept.keys())
   })
 }

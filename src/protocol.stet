@@ -85,8 +85,8 @@ pub type Event =
   | answered(Answer)
   | new_ceiling(Size)
   | passed(RoomId)
-  | reserved(RoomId)
-  | unreserved(RoomId)  // The room lost its slot before it arrived.
+  | slot_kept(RoomId)
+  | slot_given_up(RoomId)  // The room lost its slot before it arrived.
   | accepted(Room)
   | appended(RoomId, PostId)
   | left(RoomId, Departure)

@@ -95,7 +95,7 @@ fn Server.act_on(edit self, take message: ToServer, edit out: Output) {
       if @slots.hosted.has(id) { panic("a room that closed elsewhere isn't hosted here") }
       @forget(id, edit out)
     }
-    :recall(id, step) => @give_up(id, step, edit out)
+    :recall(id, step) => @answer_recall(id, step, edit out)
     :hand_back(room) => @take_back(room, edit out)
     :ceiling(ceiling) => @adopt_ceiling(ceiling, edit out)
     :make_way(newcomer) => @make_way(newcomer, edit out)
@@ -208,7 +208,7 @@ fn Server.pass_on(edit self, take room: Room, edit out: Output) {
 }
 
 fn Server.release(edit self, id: RoomId, edit out: Output) -> Room? {
-  if @slots.incoming.has(id) { out.events.push(:unreserved(id)) }
+  if @slots.kept.has(id) { out.events.push(:slot_given_up(id)) }
   @slots.release(id)
 }
 
@@ -229,10 +229,10 @@ fn Server.fill_vacancies(edit self, first_step: ChainStep, edit out: Output) {
 
   spec has_one_vacancy = old (@parked.is_empty() and @slots.load() + 1 == @slots.ceiling)
   claim if has_one_vacancy { newly_kept_slots_have(first_step, old @slots, @slots) }
-  claim if old @has_no_unused_vacancy() { identical(@slots.incoming, old @slots.incoming) }
+  claim if old @has_no_unused_vacancy() { identical(@slots.kept, old @slots.kept) }
 
   var step = first_step
-  while @slots.reserve_vacancy(step) is some(id) {
+  while @slots.keep_vacancy(step) is some(id) {
     invariant if has_one_vacancy {
       @parked.is_empty()
         and newly_kept_slots_have(first_step, old @slots, @slots)
@@ -240,7 +240,7 @@ fn Server.fill_vacancies(edit self, first_step: ChainStep, edit out: Output) {
           or (step == first_step and @slots.load() + 1 == @slots.ceiling))
     }
 
-    out.events.push(:reserved(id))
+    out.events.push(:slot_kept(id))
     @recall(id, step, edit out)
 
     // Any further vacancy is from a higher ceiling, or from a parked room that closed on arrival.
@@ -253,7 +253,7 @@ fn Server.fill_vacancies(edit self, first_step: ChainStep, edit out: Output) {
 fn Server.step_of_slot_freed_by(self, message: ToServer) -> ChainStep {
   match message {
     :recall(id, step) if @slots.hosted.has(id) => step + 1
-    :recall(id, _) | :forget(id) => @slots.incoming.get(id) else 1
+    :recall(id, _) | :forget(id) => @slots.kept.get(id) else 1
     else => 1
   }
 }
@@ -274,17 +274,17 @@ fn Server.recall(edit self, id: RoomId, step: ChainStep, edit out: Output) {
 }
 
 // Answers a recall. If the room is unknown, it has closed, and that news is already on its way.
-fn Server.give_up(edit self, id: RoomId, step: ChainStep, edit out: Output) {
+fn Server.answer_recall(edit self, id: RoomId, step: ChainStep, edit out: Output) {
   claim every item: Item { balances(old @account(out, item), 0, @account(out, item)) }
   claim if (old @slots.hosted).get(id) is some(room) {
     out.messages == old out.messages + [:to_server(@predecessor, :hand_back(room))]
   }
 
   // A slot that was kept for the room becomes a vacancy, and the other slots stay as they were.
-  claim if old (@parked.is_empty() and @slots.incoming.has(id) and not @slots.hosted.has(id)) {
+  claim if old (@parked.is_empty() and @slots.kept.has(id) and not @slots.hosted.has(id)) {
     @parked.is_empty()
       and slots.changes_only(old @slots, @slots, id)
-      and not @slots.incoming.has(id)
+      and not @slots.kept.has(id)
       and @slots.load() == old @slots.load() - 1
       and @slots.waiting.size <= old @slots.waiting.size
   }
@@ -325,7 +325,7 @@ fn Server.adopt_ceiling(edit self, ceiling: Size, edit out: Output) {
   while @slots.load() > ceiling {
     Evicted { id, room: hosted } = @slots.evict()
     match take hosted {
-      none => out.events.push(:unreserved(id))
+      none => out.events.push(:slot_given_up(id))
       some(room) => {
         out.events.push(:left(id, :evicted))
         @pass_on(room, edit out)
@@ -339,7 +339,7 @@ fn Server.adopt_ceiling(edit self, ceiling: Size, edit out: Output) {
 // Returns true if the server has joined, and has no part in a move or a leave that's under way.
 pub fn Server.is_idle(self) -> Bool {
   @backlog is none
-    and @slots.incoming.is_empty()
+    and @slots.kept.is_empty()
     and @recalled.is_empty()
     and @promised.is_empty()
     and @parked.is_empty()
@@ -356,5 +356,5 @@ fn Server.ends_lap_of(self, id: RoomId) -> Bool {
 }
 
 fn Server.has_passed(self, id: RoomId) -> Bool {
-  @slots.waiting.has(id) or @slots.incoming.has(id) or @promised.has(id)
+  @slots.waiting.has(id) or @slots.kept.has(id) or @promised.has(id)
 }

@@ -271,6 +271,6 @@ test "a draining server gives up a kept slot, and passes on its room before it l
   ring.drain(1)
   ring.send(2, :ceiling(2))
   ring.settle()
-  expect ring.events.has(:unreserved(room_at(1, 2))) and ring.layout() == [[1, 2]]
+  expect ring.events.has(:slot_given_up(room_at(1, 2))) and ring.layout() == [[1, 2]]
   expect ring.servers[at(2)].is_idle()
 }

@@ -2,7 +2,7 @@
 part of server
 
 spec fn Server.has_no_unused_vacancy(self) -> Bool {
-  @slots.hosted.size + @slots.incoming.size == @slots.ceiling or @slots.waiting.size == 0
+  @slots.hosted.size + @slots.kept.size == @slots.ceiling or @slots.waiting.size == 0
 }
 
 // The step of the slot that's kept for a room, if the message says that the room won't be coming.
@@ -10,7 +10,7 @@ spec fn Server.has_no_unused_vacancy(self) -> Bool {
 spec fn Server.step_changing_hands(self, message: ToServer) -> ChainStep? {
   :forget(id) | :recall(id, _) = message else return none
   if @slots.hosted.has(id) or not @parked.is_empty() or not @has_no_unused_vacancy() { return none }
-  @slots.incoming.get(id)
+  @slots.kept.get(id)
 }
 
 spec fn Server.acknowledgment_of(self, message: ToServer) -> Message? {
@@ -34,7 +34,7 @@ spec fn keeps_answers(before: Output, after: Output) -> Bool {
 
 spec fn newly_kept_slots_have(step: ChainStep, before: Slots, after: Slots) -> Bool {
   every id: RoomId {
-    if after.incoming.has(id) and not before.incoming.has(id) { after.incoming.get(id) == step }
+    if after.kept.has(id) and not before.kept.has(id) { after.kept.get(id) == step }
   }
 }
 
@@ -68,7 +68,7 @@ spec fn balances(before: Account, given: Int, after: Account) -> Bool {
 
 spec fn Server.account(self, out: Output, item: Item) -> Account {
   Account {
-    copies: @copies_kept(item)
+    copies: @copies_at_server(item)
       + copies_sent(out.messages, item)
       - acknowledgments(out.messages, item),
     closes: closes(out.messages, room_of(item)),
@@ -95,10 +95,10 @@ spec fn copies_carried(message: ToServer, item: Item) -> Int {
   if message is :overflow(room) | :hand_back(room) { copies_in(room, item) } else { 0 }
 }
 
-spec fn Server.copies_kept(self, item: Item) -> Int {
+spec fn Server.copies_at_server(self, item: Item) -> Int {
   id = room_of(item)
-  backlogged = if @backlog is some(backlog) { copies_backlogged(backlog, item) } else { 0 }
-  held = if @hold is some(hold) { copies_backlogged(hold.messages, item) } else { 0 }
+  backlogged = if @backlog is some(backlog) { copies_queued(backlog, item) } else { 0 }
+  held = if @hold is some(hold) { copies_queued(hold.messages, item) } else { 0 }
 
   copies_in(@slots.hosted.get(id), item)
     + copies_in(@parked.get(id)?.room, item)
@@ -106,7 +106,7 @@ spec fn Server.copies_kept(self, item: Item) -> Int {
     + held
 }
 
-spec fn copies_backlogged(backlog: [ToServer], item: Item) -> Int {
+spec fn copies_queued(backlog: [ToServer], item: Item) -> Int {
   backlog.sum(message => copies_carried(message, item))
 }
 

@@ -75,8 +75,8 @@ fn Audit.check_slot_event(edit self, node: Node, event: Event) {
 
       @see_at(id, server, was_passed_on: true)
     }
-    :reserved(id) => @check_reservation(id, server)
-    :unreserved(id) => {
+    :slot_kept(id) => @check_kept_slot(id, server)
+    :slot_given_up(id) => {
       if @rooms[id].competes_at(distance(id, server)) { @check_eviction(id, server) }
       if not @ledgers[server].kept.swap_remove(id) { fail Violation.server(server, :stale_room) }
       @update_rivals(id, distance(id, server), distance(id, server))
@@ -104,7 +104,7 @@ fn Audit.check_slot_event(edit self, node: Node, event: Event) {
 }
 
 // The chosen room may have closed or been recalled elsewhere, since such news takes time to arrive.
-fn Audit.check_reservation(edit self, id: RoomId, server: ServerId) {
+fn Audit.check_kept_slot(edit self, id: RoomId, server: ServerId) {
   here = distance(id, server)
   if not @rooms[id].journey.is_beyond(here) or @ledgers[server].kept.has(id) {
     fail Violation.server(server, :stale_room)

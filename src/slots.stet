@@ -9,31 +9,30 @@ import ./room { Room, RoomId }
 pub type Slots {
   pub readonly ceiling: Size,
   pub readonly hosted: SortedMap<RoomId, Room> = SortedMap.new(),
-  pub readonly incoming: SortedMap<RoomId, ChainStep> = SortedMap.new(),
+  pub readonly kept: SortedMap<RoomId, ChainStep> = SortedMap.new(),
   pub readonly waiting: SortedMap<RoomId, ()> = SortedMap.new(),
 }
-  claim @hosted.is_valid() and @incoming.is_valid() and @waiting.is_valid()
-  claim @hosted.size + @incoming.size <= @ceiling
+  claim @hosted.is_valid() and @kept.is_valid() and @waiting.is_valid()
+  claim @hosted.size + @kept.size <= @ceiling
   claim every id: RoomId {
     if @hosted.get(id) is some(room) { room.id == id }
   }
   // A room is in at most one of the maps.
   claim every id: RoomId {
-    not (@hosted.has(id) and @incoming.has(id))
-      and not (@waiting.has(id) and (@hosted.has(id) or @incoming.has(id)))
+    not (@hosted.has(id) and @kept.has(id))
+      and not (@waiting.has(id) and (@hosted.has(id) or @kept.has(id)))
   }
 
 pub fn Slots.new(ceiling: Size) -> Slots { Slots { ceiling } }
 
-pub fn Slots.load(self) -> Size { @hosted.size + @incoming.size }
+pub fn Slots.load(self) -> Size { @hosted.size + @kept.size }
 
 // Hosts a room that has arrived, or else remembers it as waiting and returns it, to be passed on.
 pub fn Slots.admit(edit self, take room: Room) -> Room? {
   require not @hosted.has(room.id)
 
   // A room gets the slot that was kept for it, or a free one that no room is waiting for.
-  claim (result is none)
-    == old (@incoming.has(room.id) or (@load() < @ceiling and @waiting.size == 0))
+  claim (result is none) == old (@kept.has(room.id) or (@load() < @ceiling and @waiting.size == 0))
   claim match result {
     none => @hosted.get(old room.id) == old room
     some(refused) => refused == old room and @waiting.has(refused.id)
@@ -42,7 +41,7 @@ pub fn Slots.admit(edit self, take room: Room) -> Room? {
   claim changes_only(old self, self, old room.id)
 
   id = room.id
-  was_expected = @incoming.remove(id) is not none
+  was_expected = @kept.remove(id) is not none
   if was_expected or (@load() < @ceiling and @waiting.is_empty()) {
     _ = @hosted.put(id, room)
     return none
@@ -62,11 +61,11 @@ pub fn Slots.remember(edit self, id: RoomId) {
 }
 
 // If there's a vacancy and a room that waits for it, keeps the slot for that room.
-pub fn Slots.reserve_vacancy(edit self, step: ChainStep) -> RoomId? {
+pub fn Slots.keep_vacancy(edit self, step: ChainStep) -> RoomId? {
   claim (result is none) == old (@load() == @ceiling or @waiting.size == 0)
   claim if result is some(chosen) {
     (old @waiting).has(chosen)
-      and @incoming.get(chosen) == step
+      and @kept.get(chosen) == step
       and changes_only(old self, self, chosen)
   }
 
@@ -81,18 +80,18 @@ pub fn Slots.reserve_vacancy(edit self, step: ChainStep) -> RoomId? {
 
   if @load() == @ceiling { return none }
   chosen = (try @waiting.pop_first()).key
-  _ = @incoming.put(chosen, step)
+  _ = @kept.put(chosen, step)
   chosen
 }
 
 // Drops every trace of a room, and returns it if it was hosted here.
 pub fn Slots.release(edit self, id: RoomId) -> Room? {
   claim result == (old @hosted).get(id)
-  claim not (@hosted.has(id) or @incoming.has(id) or @waiting.has(id))
+  claim not (@hosted.has(id) or @kept.has(id) or @waiting.has(id))
   claim changes_only(old self, self, id)
 
   _ = @waiting.remove(id)
-  _ = @incoming.remove(id)
+  _ = @kept.remove(id)
   @hosted.remove(id)
 }
 
@@ -104,7 +103,7 @@ pub fn Slots.evict(edit self) -> Evicted {
   require @load() > 0
   claim @load() == old @load() - 1 and @waiting.has(result.id)
   claim every other: RoomId {
-    if (old @hosted).has(other) or (old @incoming).has(other) { other <= result.id }
+    if (old @hosted).has(other) or (old @kept).has(other) { other <= result.id }
   }
 
   claim match result.room {
@@ -115,12 +114,12 @@ pub fn Slots.evict(edit self) -> Evicted {
   claim changes_only(old self, self, result.id)
 
   last_hosted = @hosted.last()?.key
-  last_incoming = @incoming.last()?.key
-  evicted = match (last_hosted, last_incoming) {
+  last_kept = @kept.last()?.key
+  evicted = match (last_hosted, last_kept) {
     (some(id), some(rival)) if id > rival => Evicted { id, room: @hosted.remove(id) }
     (some(id), none) => Evicted { id, room: @hosted.remove(id) }
     (_, some(id)) => {
-      _ = @incoming.remove(id)
+      _ = @kept.remove(id)
       Evicted { id, room: none }
     }
     (none, none) => panic("a server with a load has a room")
@@ -155,7 +154,7 @@ pub spec fn changes_only(before: Slots, after: Slots, id: RoomId) -> Bool {
   every other: RoomId {
     if other != id {
       after.hosted.get(other) == before.hosted.get(other)
-        and after.incoming.get(other) == before.incoming.get(other)
+        and after.kept.get(other) == before.kept.get(other)
         and after.waiting.has(other) == before.waiting.has(other)
     }
   }

@@ -16,18 +16,18 @@ test "a full server refuses a room of any priority, and remembers it" {
 
 test "vacancies go by priority, and then by age" {
   var slots = after_arrivals(1, [idle, newer, older, urgent])
-  expect slots.reserve_vacancy(step: 1) is none
+  expect slots.keep_vacancy(step: 1) is none
   for (leaver, next) in [(idle, urgent), (urgent, older), (older, newer)] {
     _ = slots.release(leaver)
-    expect slots.reserve_vacancy(step: 1) == next
-    expect slots.reserve_vacancy(step: 1) is none
+    expect slots.keep_vacancy(step: 1) == next
+    expect slots.keep_vacancy(step: 1) is none
   }
 }
 
 test "a slot that's kept for one room isn't given to another" {
   var slots = after_arrivals(1, [idle, older])
   _ = slots.release(idle)
-  expect slots.reserve_vacancy(step: 1) == older
+  expect slots.keep_vacancy(step: 1) == older
   expect slots.admit(Room(urgent)) == Room(urgent)
   expect slots.admit(Room(older)) is none
 }
@@ -41,7 +41,7 @@ test "a new room can't take a vacancy ahead of one that's waiting" {
 test "rooms are evicted from the lowest rank up, whether they're hosted or on their way in" {
   var slots = after_arrivals(2, [urgent, idle, older])
   slots.set_ceiling(3)
-  expect slots.reserve_vacancy(step: 1) == older
+  expect slots.keep_vacancy(step: 1) == older
   expect slots.evict() == Evicted { id: idle, room: Room(idle) }
   expect slots.evict() == Evicted { id: older, room: none }
   expect slots.evict() == Evicted { id: urgent, room: Room(urgent) }

@@ -65,7 +65,7 @@ pub fn Stats.observe(edit self, now: Duration, node: Node, event: Event) {
     :left(_, :evicted) => @evictions += 1
     :leaving(milestone) => if node is :server(id) { @time_drain(now, id, milestone) }
     :submitted(_) | :left(_, :closed) | :appended(_, _) => {}
-    :new_ceiling(_) | :passed(_) | :reserved(_) | :unreserved(_) => {}
+    :new_ceiling(_) | :passed(_) | :slot_kept(_) | :slot_given_up(_) => {}
   }
 }
 
