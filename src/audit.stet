@@ -116,7 +116,7 @@ fn Audit.check_event(edit self, node: Node, event: Event) {
       @check_host(id, node)
       @rooms[id].transcript.push(post)
     }
-    :left(id, departure) => {
+    :departed(id, departure) => {
       @check_host(id, node)
       @rooms[id].whereabouts = if departure is :closed { :closed } else { :traveling }
       @check_slot_event(node, event)

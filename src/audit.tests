@@ -3,7 +3,7 @@ import ./bench { Bench, at, search_for }
 import ./network { Faults }
 import ./protocol { Action, Outcome, Search, ToServer }
 import ./room { Room }
-import ./simulation { Setup, Simulation, Step }
+import ./simulation { Setup, Simulation, RunStep }
 
 const lobby = RoomId { priority: 1, number: 1, position: 1 }
 const annex = RoomId { priority: 1, number: 2, position: 1 }
@@ -52,7 +52,7 @@ test "the audit notices a second host" {
 
 test "the audit notices a move that drops a message" {
   var audit = after_a_post()
-  audit.sees(1, [:new_ceiling(0), :left(lobby, :evicted)])
+  audit.sees(1, [:new_ceiling(0), :departed(lobby, :evicted)])
   expect audit.sees(2, [:accepted(Room(lobby))]) fails Violation.room(_, :history_changed)
 }
 
@@ -64,7 +64,7 @@ fn lobby_with(posts: [PostId]) -> Room {
 
 // Server 1 pushes the lobby onward, and gets this room back.
 fn Audit.sees_move(edit self, arrival: Room) {
-  @sees(1, [:new_ceiling(0), :left(lobby, :evicted)])
+  @sees(1, [:new_ceiling(0), :departed(lobby, :evicted)])
   @sees(1, [:new_ceiling(1), :slot_kept(lobby), :accepted(arrival)])
 }
 
@@ -164,7 +164,7 @@ test "at rest, the audit notices a host whose room has other messages than it sa
 test "at rest, the audit notices a room that left its host and never arrived" {
   var (audit, bench) = with_annex_displaced()
   audit.sees(1, [:new_ceiling(2), :slot_kept(annex)])
-  audit.sees(2, [:left(annex, :recalled(1))])
+  audit.sees(2, [:departed(annex, :recalled(1))])
   expect audit.check_at_rest(bench.servers, 0) fails Violation.room(annex, :lost)
 }
 
@@ -209,9 +209,9 @@ test "the audit notices an answer of the wrong kind, and a close that didn't hap
 
 test "the audit notices a room that leaves the wrong server, or comes back once it has closed" {
   var audit = after_a_post()
-  expect audit.sees(2, [:left(lobby, :closed)]) fails Violation.room(lobby, :wrong_host)
+  expect audit.sees(2, [:departed(lobby, :closed)]) fails Violation.room(lobby, :wrong_host)
 
-  audit.sees(1, [:left(lobby, :closed)])
+  audit.sees(1, [:departed(lobby, :closed)])
   expect audit.sees(1, [:accepted(Room(lobby))]) fails Violation.room(lobby, :two_hosts)
 }
 
@@ -230,7 +230,7 @@ fn with_two_overflowed() -> Audit {
 // The same, once the lobby has closed and server 1 keeps its slot for the annex.
 fn with_annex_recalled() -> Audit {
   var audit = with_two_overflowed()
-  audit.sees(1, [:left(lobby, :closed), :slot_kept(annex)])
+  audit.sees(1, [:departed(lobby, :closed), :slot_kept(annex)])
   audit
 }
 
@@ -238,7 +238,9 @@ test "the audit notices a vacancy that goes to a lower priority, or to no room" 
   var audit = with_two_overflowed()
   choice: List<Event> = each([:slot_kept(attic)], [])
   problem: RoomProblem = if choice.is_empty() { :not_pulled_home } else { :passed_over }
-  expect audit.sees(1, [Event.left(lobby, :closed)] + choice) fails Violation.room(annex, problem)
+  expect audit.sees(1, [Event.departed(lobby, :closed)] + choice) fails Violation.room(
+    annex, problem,
+  )
 }
 
 test "the audit notices a new room that takes a vacancy ahead of a better one" {
@@ -271,7 +273,7 @@ test "the audit counts a room that was passed or pushed on, before it arrives an
   audit.sees(1, [:submitted(asking(:open))])
   events: List<Event> = each(
     [:new_ceiling(0), :passed(lobby)],
-    [:accepted(Room(lobby)), :new_ceiling(0), :left(lobby, :evicted)],
+    [:accepted(Room(lobby)), :new_ceiling(0), :departed(lobby, :evicted)],
   )
   audit.sees(1, events)
   expect audit.sees(1, [:new_ceiling(1)]) fails Violation.room(lobby, :not_pulled_home)
@@ -279,14 +281,14 @@ test "the audit counts a room that was passed or pushed on, before it arrives an
 
 test "the audit lets a server choose a room that has just closed, or skip it" {
   var audit = with_two_overflowed()
-  audit.sees(5, [:left(annex, :closed)])
+  audit.sees(5, [:departed(annex, :closed)])
   expect audit.sees(1, [:new_ceiling(2), :slot_kept(each(annex, attic))]) succeeds
 }
 
 test "the audit lets a recalled room be skipped only until it overflows again" {
   var audit = with_annex_recalled()
   audit.sees(2, [:new_ceiling(1), :slot_kept(attic)])
-  audit.sees(5, [:left(annex, :recalled(1))])
+  audit.sees(5, [:departed(annex, :recalled(1))])
   audit.sees(1, [:new_ceiling(0), :slot_given_up(annex), :passed(annex)])
   audit.sees(2, [:passed(annex)])
   expect audit.sees(2, [:new_ceiling(2)]) fails Violation.room(annex, :not_pulled_home)
@@ -317,8 +319,8 @@ test "the audit notices a room that's refused a slot, or loses one, for no reaso
   step: (Size, List<Event>) = each(
     (1, [:passed(annex)]),
     (1, [:slot_given_up(annex)]),
-    (3, [:left(attic, :evicted)]),
-    (3, [:left(attic, :recalled(1))]),
+    (3, [:departed(attic, :evicted)]),
+    (3, [:departed(attic, :recalled(1))]),
     (5, [:submitted(asking(:open, late)), :new_ceiling(2), :passed(late)]),
   )
   expect audit.sees(step.0, step.1) fails Violation.room(_, :turned_away)
@@ -334,7 +336,7 @@ test "the audit notices a slot that's kept twice, or given up and never kept" {
 
 test "at rest, the audit notices a server that still remembers a closed room" {
   var (audit, bench) = with_annex_displaced()
-  audit.sees(2, [:left(annex, :closed)])
+  audit.sees(2, [:departed(annex, :closed)])
   bench.handle_muted(2, search_for(annex, :close))
   expect audit.check_at_rest(bench.servers, 0) fails Violation.server(_, :stale_room)
 }
@@ -350,7 +352,7 @@ fn Audit.expect_ledgers_up_to_date(self) {
   }
 }
 
-test "each ledger lists just the rooms that compete there" (seed: u64, steps: [Step; 30]) {
+test "each ledger lists just the rooms that compete there" (seed: u64, steps: [RunStep; 30]) {
   faults = Faults { loss: 20, duplicates: 0, partitions: 20, max_delay: 10ms }
   var world = Simulation(Setup { seed, servers: 2, slack: 0, faults })
   for step in steps {

@@ -25,7 +25,7 @@ fn Labels.follow(edit self, event: Event) {
       if @kept.swap_remove(room.id) is none { _ = @take_free() }
       @hosted += 1
     }
-    :left(_, departure) => {
+    :departed(_, departure) => {
       @hosted -= 1
       @free.push(if departure is :recalled(step) { step + 1 } else { 1 })
     }
@@ -41,7 +41,7 @@ fn Labels.follow(edit self, event: Event) {
 fn Labels.check(edit self, message: ToServer, out: Output) {
   if message is :recall(id, step) { @asked[id] = step }
   for event in out.events {
-    if event is :left(id, :recalled(step)) { expect step == @asked[id] }
+    if event is :departed(id, :recalled(step)) { expect step == @asked[id] }
     @follow(event)
   }
 

@@ -13,9 +13,9 @@ fn deed(event: Event) -> Text? {
     :slot_kept(id) => "keeps a slot for {id}"
     :slot_given_up(id) => "gives up its slot for {id}"
     :accepted(room) => "accepts {room.id} with {room.history.size.with_noun("message", "messages")}"
-    :left(id, :closed) => "closes {id}"
-    :left(id, :evicted) => "pushes {id} onward"
-    :left(id, :recalled(step)) => "hands back {id}, as step {step} of a chain"
+    :departed(id, :closed) => "closes {id}"
+    :departed(id, :evicted) => "pushes {id} onward"
+    :departed(id, :recalled(step)) => "hands back {id}, as step {step} of a chain"
     :leaving(:draining(_)) => "starts to drain"
     :leaving(:gone) => "leaves"
     :submitted(_) | :answered(_) | :appended(_, _) | :leaving(:asked) => none

@@ -6,7 +6,7 @@ const circle = 6
 
 type Spot = Int where 0 <= it < circle
 type Priority = Int where 1 <= it <= 3
-type Step = open(Spot, Priority) | close(which: u8) | raise(Spot) | lower(Spot) | leave(Spot)
+type ModelChange = open(Spot, Priority) | close(which: u8) | raise(Spot) | lower(Spot) | leave(Spot)
 
 // A room has no host if every server is full.
 data ModelRoom { number: Size, spot: Spot, priority: Priority, host: Spot? = none }
@@ -47,8 +47,8 @@ fn Model.fill_vacancy(edit self, server: Spot) {
   if best.host is some(vacated) { @fill_vacancy(vacated) }
 }
 
-fn take_step(edit model: Model, edit ring: Bench, number: Size, step: Step) {
-  match step {
+fn make_change(edit model: Model, edit ring: Bench, number: Size, change: ModelChange) {
+  match change {
     :open(spot, priority) => {
       opened = ModelRoom { number, spot, priority }
       model.rooms.push(opened)
@@ -84,10 +84,10 @@ fn take_step(edit model: Model, edit ring: Bench, number: Size, step: Step) {
   }
 }
 
-test "after each change, every room is where the model has it" (steps: [Step; 75]) {
+test "after each change, every room is where the model has it" (changes: [ModelChange; 75]) {
   var model = Model { ceilings: Map.of_pairs([(2, 2)]) }, ring = Bench([2], 2)
-  for number, step in steps {
-    take_step(edit model, edit ring, number, step)
+  for number, change in changes {
+    make_change(edit model, edit ring, number, change)
     ring.settle()
     expect ring.layout() == model.ceilings.keys()
       .sorted()

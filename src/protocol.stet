@@ -89,7 +89,7 @@ pub type Event =
   | slot_given_up(RoomId)  // The room lost its slot before it arrived.
   | accepted(Room)
   | appended(RoomId, PostId)
-  | left(RoomId, Departure)
+  | departed(RoomId, Departure)
   | leaving(Milestone)
 
 pub type Departure = closed | evicted | recalled(ChainStep)

@@ -22,7 +22,7 @@ test "long chains share rows, and each pull is in just one" {
   var stats = Stats()
   for step in 1..=9 {
     room = RoomId { priority: 1, number: step, position: 0 }
-    stats.observe(0s, :server(at(1)), :left(room, :recalled(step)))
+    stats.observe(0s, :server(at(1)), :departed(room, :recalled(step)))
   }
 
   expect histogram_rows([stats.pulls]).map(cells => cells.join(": "))

@@ -160,7 +160,7 @@ fn Server.serve(edit self, search: Search, edit out: Output) {
     }
     :close => {
       @forget(id, edit out)
-      out.events.push(:left(id, :closed))
+      out.events.push(:departed(id, :closed))
       out.messages.push(:to_registry(:closed))
       @answer(search, :closed, edit out)
     }
@@ -291,7 +291,7 @@ fn Server.answer_recall(edit self, id: RoomId, step: ChainStep, edit out: Output
 
   is_beyond = @has_passed(id)
   if @release(id, edit out) is some(room) {
-    out.events.push(:left(id, :recalled(step)))
+    out.events.push(:departed(id, :recalled(step)))
     out.tell(@predecessor, :hand_back(room))
   } else if is_beyond {
     @promised.add(id)
@@ -327,7 +327,7 @@ fn Server.adopt_ceiling(edit self, ceiling: Size, edit out: Output) {
     match take hosted {
       none => out.events.push(:slot_given_up(id))
       some(room) => {
-        out.events.push(:left(id, :evicted))
+        out.events.push(:departed(id, :evicted))
         @pass_on(room, edit out)
       }
     }

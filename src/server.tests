@@ -52,7 +52,7 @@ test "a room that every server refuses stops after one lap, and isn't served" {
 
 // The number of each room that was recalled, with its step in the chain.
 fn pulls(ring: Bench) -> List<(Size, Size)> {
-  ring.events.filter_map(event => if event is :left(id, :recalled(step)) {
+  ring.events.filter_map(event => if event is :departed(id, :recalled(step)) {
     (id.number, step)
   } else {
     none

@@ -1,4 +1,4 @@
-// A cluster on the faulty network, with users who act at random. The audit watches every step, so
+// A cluster on the faulty network, with users who act at random. The audit watches every node, so
 // any call here that runs a node can fail with a Violation. Any that waits can fail with OutOfTime.
 // The same seed gives the same run.
 import random
@@ -28,7 +28,8 @@ pub data Setup {
   is_traced: Bool = false,
 }
 
-pub type Step = open | post | close | join | leave
+// One of the things that a run does at its pace.
+pub type RunStep = open | post | close | join | leave
 
 pub type Simulation {
   pub readonly setup: Setup,
@@ -71,7 +72,7 @@ fn server_id(seed: u64, number: Size) -> ServerId {
 
 // Starts a step, which goes on as time passes. A post or a close needs a room that's open or
 // opening, and a leave needs two servers that have been started and not asked.
-pub fn Simulation.start(edit self, step: Step) {
+pub fn Simulation.start(edit self, step: RunStep) {
   claim if audit_has_failed() { fails Violation }
   claim if time_has_run_out() { fails OutOfTime }
 

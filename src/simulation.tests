@@ -14,7 +14,7 @@ table Pause | span: Duration {
   long      | 200ms
 }
 
-fn play(setup: Setup, steps: [Step], pause: Pause) {
+fn play(setup: Setup, steps: [RunStep], pause: Pause) {
   var simulation = Simulation(setup), open_rooms = 0
   for step in steps {
     // Two rooms open for each that closes, so that the servers fill up.
@@ -45,7 +45,7 @@ test "the rules hold whatever users and the network do" (
   seed: u64,
   servers: FewServers,
   odds: [Odds; 3],
-  steps: [Step; 75],
+  steps: [RunStep; 75],
   pause: Pause,
 ) {
   faults = Faults { loss: odds[0], duplicates: odds[1], partitions: odds[2], max_delay: 30ms }
@@ -139,7 +139,7 @@ type FewDeliveries = Int where 0 <= it <= 8
 test "the searches and moves that are reported are the ones that an onlooker counts" (
   seed: u64,
   servers: FewServers,
-  steps: [(Step, FewDeliveries); 75],
+  steps: [(RunStep, FewDeliveries); 75],
 ) {
   faults = Faults { loss: 20, duplicates: 20, partitions: 20, max_delay: 30ms }
   var simulation = Simulation(Setup { seed, servers, slack: 0, faults })
@@ -188,7 +188,7 @@ test "a run fails if a server leaves while a message is on its way to it or from
 test "each ceiling in the trace is the last that its server heard, and its final one is there" (
   seed: u64,
   servers: FewServers,
-  steps: [(Step, FewDeliveries); 30],
+  steps: [(RunStep, FewDeliveries); 30],
 ) {
   faults = Faults { loss: 40, duplicates: 20, partitions: 20, max_delay: 30ms }
   var simulation = Simulation(Setup { seed, servers, slack: 0, faults })
@@ -281,7 +281,7 @@ test "gateways take the shortcuts that a model does, and the rules hold" (
   seed: u64,
   servers: FewServers,
   odds: [Odds; 3],
-  steps: [(Step, FewDeliveries); 50],
+  steps: [(RunStep, FewDeliveries); 50],
 ) {
   faults = Faults { loss: odds[0], duplicates: odds[1], partitions: odds[2], max_delay: 30ms }
   var simulation = Simulation(Setup { seed, servers, slack: 0, faults, takes_shortcuts: true })

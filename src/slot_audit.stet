@@ -86,7 +86,7 @@ fn Audit.check_slot_event(edit self, node: Node, event: Event) {
       @ledgers[server].hosted.add(room.id)
       @see_at(room.id, server, was_passed_on: false)
     }
-    :left(id, departure) => {
+    :departed(id, departure) => {
       match departure {
         :closed => @update_rivals(id, 0, distance(id, server))
         :evicted => {

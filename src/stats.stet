@@ -61,10 +61,10 @@ pub fn Stats.observe(edit self, now: Duration, node: Node, event: Event) {
   match event {
     :accepted(room) => if @unplaced.swap_remove(room.id) is some(visits) { @placements.add(visits) }
     :answered(answer) => if answer.search.request.action is :post(_) { @count_post(answer) }
-    :left(_, :recalled(step)) => @pulls.add(step)
-    :left(_, :evicted) => @evictions += 1
+    :departed(_, :recalled(step)) => @pulls.add(step)
+    :departed(_, :evicted) => @evictions += 1
     :leaving(milestone) => if node is :server(id) { @time_drain(now, id, milestone) }
-    :submitted(_) | :left(_, :closed) | :appended(_, _) => {}
+    :submitted(_) | :departed(_, :closed) | :appended(_, _) => {}
     :new_ceiling(_) | :passed(_) | :slot_kept(_) | :slot_given_up(_) => {}
   }
 }

@@ -12,10 +12,10 @@ pub type OutOfTime {}
 type Label<Node> { from: Node, to: Node, number: Size }
 
 // Something that will happen to a message.
-type Scheduled<Node, Message: Equal> { at: Duration, label: Label<Node>, step: Step<Message> }
+type Scheduled<Node, Message: Equal> { at: Duration, label: Label<Node>, event: LinkEvent<Message> }
 
 // The box keeps the agenda's items small, since moving them is much of a run's time.
-type Step<Message> = arrive(Box<Message>) | confirm | time_out
+type LinkEvent<Message> = arrive(Box<Message>) | confirm | time_out
 
 type Wires<Node: Key + Plain, Message: Equal + Copy + Owned> {
   network: Network<Node>,
@@ -127,9 +127,9 @@ fn Transport.perform_next(edit self) {
 
   @advance_to(@wires.agenda.peek()?.at else panic("something is scheduled"))
   scheduled = @wires.agenda.pop((a, b) => a.at < b.at) else panic("something is scheduled")
-  Scheduled { label, step, .. } = take scheduled
+  Scheduled { label, event, .. } = take scheduled
   edit link = @links[(label.from, label.to)]
-  match take step {
+  match take event {
     :arrive(message) => {
       link.receive(label.number, take message.value, edit @ready)
 
@@ -155,16 +155,16 @@ fn Wires.transmit(edit self, now: Duration, label: Label<Node>, link: Link<Messa
   for delay in @network.carry(label.from, label.to, now) {
     invariant every other: Label<Node> { @timers(other) >= old @timers(other) }
 
-    @schedule(Scheduled { at: now + delay, label, step: :arrive(Box.of(message)) })
+    @schedule(Scheduled { at: now + delay, label, event: :arrive(Box.of(message)) })
   }
 
   timeout = @network.faults.max_delay * 2 + 1ms
-  @schedule(Scheduled { at: now + timeout, label, step: :time_out })
+  @schedule(Scheduled { at: now + timeout, label, event: :time_out })
 }
 
 fn Wires.confirm(edit self, now: Duration, label: Label<Node>) {
   claim every item in @agenda.items() {
-    (old self).holds(item) or (item.label == label and item.step is :confirm)
+    (old self).holds(item) or (item.label == label and item.event is :confirm)
   }
 
   claim every other: Label<Node> { @timers(other) >= old @timers(other) }
@@ -172,10 +172,10 @@ fn Wires.confirm(edit self, now: Duration, label: Label<Node>) {
 
   for delay in @network.carry(label.to, label.from, now) {
     invariant every item in @agenda.items() {
-      (old self).holds(item) or (item.label == label and item.step is :confirm)
+      (old self).holds(item) or (item.label == label and item.event is :confirm)
     }
 
-    @schedule(Scheduled { at: now + delay, label, step: :confirm })
+    @schedule(Scheduled { at: now + delay, label, event: :confirm })
   }
 }
 
@@ -188,7 +188,7 @@ spec fn Transport.sent(self, ends: (Node, Node)) -> [Message] {
 }
 
 spec fn Scheduled.is_true_of(self, link: Link<Message>) -> Bool {
-  match @step {
+  match @event {
     :arrive(message) => link.sent().get(@label.number) == message.value
     :confirm => link.has_received(@label.number)
     :time_out => true
@@ -204,5 +204,5 @@ spec fn Wires.has_exact_times(self) -> Bool {
 }
 
 spec fn Wires.timers(self, label: Label<Node>) -> Int {
-  @agenda.items().count(item => item.label == label and item.step is :time_out)
+  @agenda.items().count(item => item.label == label and item.event is :time_out)
 }

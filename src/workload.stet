@@ -2,7 +2,7 @@
 // and close, and servers join and leave.
 import random
 import ./audit { Violation }
-import ./simulation { Simulation, Step, audit_has_failed, time_has_run_out }
+import ./simulation { Simulation, RunStep, audit_has_failed, time_has_run_out }
 import ./transport { OutOfTime }
 
 // The steps of a phase that are still to come.
@@ -28,9 +28,9 @@ pub fn Workload.play(edit self, mix: Mix, edit simulation: Simulation) {
   claim if audit_has_failed() { fails Violation }
   claim if time_has_run_out() { fails OutOfTime }
 
-  var left = mix
-  while left != Mix {} {
-    step = @draw(edit left, simulation.staying_servers())
+  var remaining = mix
+  while remaining != Mix {} {
+    step = @draw(edit remaining, simulation.staying_servers())
     simulation.start(step)
     simulation.run_for(@pace)
   }
@@ -39,7 +39,7 @@ pub fn Workload.play(edit self, mix: Mix, edit simulation: Simulation) {
 }
 
 // Takes a random step out of the mix, among those that can be taken now.
-fn Workload.draw(edit self, edit mix: Mix, staying_servers: Size) -> Step {
+fn Workload.draw(edit self, edit mix: Mix, staying_servers: Size) -> RunStep {
   is_last_room_needed = @open_rooms == 1 and mix.opens == 0 and mix.posts > 0
   posts = if @open_rooms == 0 { 0 } else { mix.posts }
   closes = if @open_rooms == 0 or is_last_room_needed { 0 } else { mix.closes }
@@ -70,7 +70,7 @@ test "a mix that closes every room is drawn in full, and never uses a room that 
   seed: u64,
 ) {
   var workload = Workload(seed, 0s), mix = Mix { opens: 3, posts: 4, closes: 3, joins: 1 }
-  var steps = List<Step>()
+  var steps = List<RunStep>()
   while mix != Mix {} {
     step = workload.draw(edit mix, staying_servers: 1)
     if step is :post | :close {
@@ -80,7 +80,7 @@ test "a mix that closes every room is drawn in full, and never uses a room that 
     steps.push(step)
   }
 
-  expect Step.all.map(kind => steps.count(step => step == kind)) == [3, 4, 3, 1, 0]
+  expect RunStep.all.map(kind => steps.count(step => step == kind)) == [3, 4, 3, 1, 0]
 }
 
 test "a leave is drawn only while another server stays" (seed: u64) {
