@@ -58,14 +58,16 @@ type Record {
     checked.size <= @transcript.size and checked.posts() == @transcript[..checked.size]
   }
 
-// Returns true if a room has arrived with just the transcript's messages. The record then shares
-// the room's blocks, so the next comparison skips those that are still the very same ones.
+// Returns true if a room has arrived with just the transcript's messages.
 fn Record.check_arrival(edit self, history: History) -> Bool {
   claim if result { history.posts() == @transcript }
   claim @transcript == old @transcript
 
+  // A short room is quick to compare, and keeping a copy of each would only cost memory.
   if not history.has_frozen_blocks() { return history.matches(@transcript) }
 
+  // Reading all of a long room at every move would make busy rooms slow. So the record keeps the
+  // room's blocks from its last arrival, and `!=` skips those that are still the very same ones.
   var expected = copy (@checked?.value else History())
   for post in @transcript[expected.size..] { expected.push(post) }
   prove expected.posts() == @transcript

@@ -63,6 +63,7 @@ fn Server.go_on_leaving(edit self, edit out: Output) {
     }
     :bypassing => {
       // The laps that ended here now end at the predecessor, which expects these rooms unasked.
+      // Any step would do: a parked room has no host, so no pull is counted and no recall is sent.
       for id in @parked.keys() { @answer_recall(id, 1, edit out) }
       out.tell(@successor, :unsplice(@predecessor))
       @enter(:unsplicing)

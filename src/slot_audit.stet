@@ -133,15 +133,24 @@ fn Audit.check_eviction(self, id: RoomId, server: ServerId) {
   if ledger.load() <= ledger.ceiling { fail Violation.room(id, :turned_away) }
 }
 
+// Moves a room to this server, in the audit's records.
 fn Audit.see_at(edit self, id: RoomId, server: ServerId, was_passed_on: Bool) {
   here = distance(id, server)
   edit journey = @rooms[id].journey
   before = journey.last_seen
-  near = if journey.was_passed_on and before < here { before + 1 } else { min(before, here) }
+
+  // Only the ledgers between the room's two places can change. A server that passed the room onward
+  // counts it already, so starting just beyond that server saves an update on each hop.
+  first_changed = if journey.was_passed_on and before < here {
+    before + 1
+  } else {
+    min(before, here)
+  }
+
   journey.last_seen = here
   journey.was_passed_on = was_passed_on
   if journey.recalled_to == here { journey.recalled_to = none }
-  @update_rivals(id, near, max(before, here))
+  @update_rivals(id, first_changed, max(before, here))
 }
 
 // Brings the ledgers up to date on a room, for the servers from `near` through `far`.
