@@ -12,12 +12,6 @@ spec fn step_count(options: Options, churn: Mix) -> Int {
   options.rooms + churn.opens + churn.posts + churn.closes + churn.joins + churn.leaves
 }
 
-// A Duration's arithmetic clamps at the end of its range, where the clock would silently stop.
-spec fn clock_can_count(options: Options, churn: Mix) -> Bool {
-  steps = step_count(options, churn)
-  (options.pace * steps).micros() == options.pace.micros() * steps
-}
-
 fn print_section(title: Str, body: Str) { Console.print("{title}\n{body}") }
 
 fn run(options: Options, churn: Mix, edit world: Simulation) {
@@ -66,10 +60,10 @@ pub fn run_to_exit_code(options: Options, churn: Mix, take world: Simulation) ->
     return match e {
       Violation(violation) =>
         io.report(1, "rooms: a rule was broken: {system.unquoted_line("{violation}")}")
-      OutOfTime(_) => io.report(
-        3,
-        "rooms: ran out of simulated time after 315,360,000 hours (try a shorter --delay)",
-      )
+      OutOfTime(_) => {
+        hours = system.unquoted_line((transport.max_time / 1h).with_commas())
+        io.report(3, "rooms: ran out of simulated time after {hours} hours (try a shorter --delay)")
+      }
     }
   }
 
@@ -88,8 +82,7 @@ fn main() -> u8 {
   // Apart from --help, the command succeeds only once both phases have been audited at rest.
   claim if result == 0 { cli.report called or Audit.check_at_rest.calls.size == 2 }
 
-  // No run starts whose steps would outlast the clock, or take over 10,000 years.
-  claim before run(started, mix, _) { clock_can_count(started, mix) }
+  // No run starts whose steps would take over 10,000 years.
   claim before run(started, mix, _) { started.pace * step_count(started, mix) <= 87_600_000h }
 
   // No run starts that would ask every server to leave.

@@ -1,5 +1,6 @@
 // The command line, and the runs that it refuses.
 import cli
+import system
 import ./ceiling { Slack }
 import ./network { Delay, Faults, Percent }
 import ./simulation { ServerCount, Setup }
@@ -69,7 +70,8 @@ pub fn Options.churn(self) -> Mix {
   }
 
   if @pace * (@rooms + opens + closes + @messages + @joins + @leaves) > max_paced_time {
-    fail cli.invalid("rooms", "--pace times the number of steps is more than 87,600,000 hours")
+    hours = system.unquoted_line((max_paced_time / 1h).with_commas())
+    fail cli.invalid("rooms", "--pace times the number of steps is more than {hours} hours")
   }
 
   Mix { opens, posts: @messages, closes, joins: @joins, leaves: @leaves }

@@ -4,7 +4,7 @@ import ./link { Link }
 import ./network { Faults, Network, PacketCounts }
 
 // This is 36,000 years. A Duration ends at about 36,500, so a wait that starts by then still fits.
-const max_time = 315_360_000h
+pub const max_time = 315_360_000h
 
 pub type OutOfTime {}
 
