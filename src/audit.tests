@@ -1,5 +1,6 @@
 // The other tests rely on the audit, so these show it some nodes that misbehave.
 import ./bench { Bench, at, search_for }
+import ./drawn_steps { insist_on }
 import ./network { Faults }
 import ./protocol { Action, Outcome, Search, ToServer }
 import ./room { Room }
@@ -358,8 +359,7 @@ test "each ledger lists just the rooms that compete there" (seed: u64, steps: [R
   for step in steps {
     // The extra room keeps the servers full, and means that there's always one to close.
     world.start(:open)
-    if step is :leave and world.staying_servers() == 1 { world.start(:join) }
-    world.start(step)
+    insist_on(step, edit world)
     for _ in 0..4 {
       world.run_for(5ms)
       world.audit.expect_ledgers_up_to_date()

@@ -98,7 +98,7 @@ pub fn Bench.layout(self) -> List<List<Size>> {
 pub type Spot = Int where 1 <= it <= 5
 pub type Priority = Int where 1 <= it <= 3
 pub type LowCeiling = Int where 0 <= it <= 3
-pub type FewDeliveries = Int where 0 <= it <= 6
+pub type DeliveriesPerChange = Int where 0 <= it <= 6
 
 // A ceiling for a spot that has no server makes one join there.
 pub type Change = open(Spot, Priority) | close(which: u8) | ceiling(Spot, LowCeiling) | leave(Spot)
@@ -112,7 +112,7 @@ fn Bench.is_joining(self) -> Bool {
 // Makes each change while earlier ones are still under way, on a ring that's mostly too full. After
 // each message that a server handles, `watch` gets the server, the message and what came of it.
 // As with the registry, a leave overlaps no join or other leave.
-pub fn churn(changes: [(Change, FewDeliveries)], watch: fn(Server, ToServer, Output)) {
+pub fn churn(changes: [(Change, DeliveriesPerChange)], watch: fn(Server, ToServer, Output)) {
   var ring = Bench([1, 3, 5], 0), rooms = List<RoomId>()
   for number in [1, 3, 5] { ring.send(number, :ceiling(1)) }
   for number, (change, deliveries) in changes {

@@ -1,5 +1,5 @@
 // Compares the steps of chains with those of someone who labels every slot, and follows it around.
-import ./bench { Change, FewDeliveries, churn }
+import ./bench { Change, DeliveriesPerChange, churn }
 import ./protocol { ChainStep, Event, Output, ToServer }
 import ./ring { ServerId }
 import ./room { RoomId }
@@ -65,7 +65,7 @@ fn Labels.check(edit self, message: ToServer, out: Output) {
 }
 
 test "each pull has the step of the slot that it was asked for, whoever had that slot before" (
-  changes: [(Change, FewDeliveries); 270],
+  changes: [(Change, DeliveriesPerChange); 270],
 ) {
   var labels = Map<ServerId, Labels>()
   churn(changes, (server, message, out) => {

@@ -1,4 +1,4 @@
-import ./bench { Change, FewDeliveries, churn }
+import ./bench { Change, DeliveriesPerChange, churn }
 import ./room { RoomId }
 
 // A room's priority and number, which sort as its rank does.
@@ -43,7 +43,7 @@ fn Reader.read(edit self, line: Str) {
 }
 
 test "the trace alone tells which rooms each server hosts or keeps a slot for" (
-  changes: [(Change, FewDeliveries); 270],
+  changes: [(Change, DeliveriesPerChange); 270],
 ) {
   var readers = Map<Text, Reader>()
   churn(changes, (server, _, out) => {

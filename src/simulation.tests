@@ -1,3 +1,4 @@
+import ./drawn_steps { insist_on, legal_step }
 import ./history { PostId }
 import ./protocol { ToGateway, ToServer }
 import ./ring { Ring }
@@ -23,8 +24,7 @@ fn play(setup: Setup, steps: [RunStep], pause: Pause) {
       open_rooms += 1
     }
 
-    if step is :leave and simulation.staying_servers() == 1 { simulation.start(:join) }
-    simulation.start(step)
+    insist_on(step, edit simulation)
     if step is :open { open_rooms += 1 }
     if step is :close { open_rooms -= 1 }
     simulation.run_for(pause.span)
@@ -90,6 +90,22 @@ test "a run fails on its way if a request was delivered twice" {
   expect simulation.run_for(1s) fails audit.Violation.room(_, :extra_answer)
 }
 
+type DeliveriesPerStep = Int where 0 <= it <= 8
+
+const all_deliveries = Int.max_value()
+
+// Takes this many messages from the network, or as many as there are, for the test to deliver.
+fn Simulation.for_each_delivery<E>(
+  edit self,
+  most: Int,
+  deliver: fn(edit Simulation, Message) fails E,
+) {
+  for _ in 0..most {
+    message = @transport.next_delivery(none) else return
+    deliver(edit self, message)
+  }
+}
+
 // Counts searches and moves from the deliveries and the servers' rooms, and reads no events.
 data Onlooker {
   post_visits: Map<PostId, Int> = Map(),
@@ -98,23 +114,21 @@ data Onlooker {
   moves: Int = 0,
 }
 
-// Watches this many deliveries, or as many as there are.
 fn Onlooker.watch(edit self, edit simulation: Simulation, deliveries: Int) {
-  for _ in 0..deliveries {
-    message = simulation.transport.next_delivery(none) else return
+  simulation.for_each_delivery(deliveries, (edit world, message) => {
     :to_server(server, body) = message else {
-      simulation.deliver(message)
-      continue
+      world.deliver(message)
+      return
     }
 
     @see_visit(body)
-    before = simulation.cluster.servers[server].slots.hosted.keys()
-    simulation.deliver(message)
-    after = simulation.cluster.servers.get(server)?.slots.hosted.keys() else []
+    before = world.cluster.servers[server].slots.hosted.keys()
+    world.deliver(message)
+    after = world.cluster.servers.get(server)?.slots.hosted.keys() else []
     is_close = body is :search(search) and search.request.action is :close
     if not is_close { @moves += before.count(id => not after.has(id)) }
     @ever_hosted.extend(after)
-  }
+  })
 }
 
 fn Onlooker.see_visit(edit self, body: ToServer) {
@@ -134,31 +148,22 @@ fn lengths_in(histogram: Histogram) -> List<Int> {
   lengths
 }
 
-type FewDeliveries = Int where 0 <= it <= 8
-
 test "the searches and moves that are reported are the ones that an onlooker counts" (
   seed: u64,
   servers: FewServers,
-  steps: [(RunStep, FewDeliveries); 75],
+  steps: [(RunStep, DeliveriesPerStep); 75],
 ) {
   faults = Faults { loss: 20, duplicates: 20, partitions: 20, max_delay: 30ms }
   var simulation = Simulation(Setup { seed, servers, slack: 0, faults })
   var onlooker = Onlooker {}
   for (drawn, deliveries) in steps {
     // A step that had to wait for a room would deliver messages behind the onlooker's back.
-    step = if drawn is :post | :close and simulation.usable_rooms.is_empty() {
-      :open
-    } else if drawn is :leave and simulation.staying_servers() == 1 {
-      :join
-    } else {
-      drawn
-    }
-
-    simulation.start(step)
+    can_use_room = not simulation.usable_rooms.is_empty()
+    simulation.start(legal_step(drawn, simulation, can_use_room))
     onlooker.watch(edit simulation, deliveries)
   }
 
-  onlooker.watch(edit simulation, Int.max_value())
+  onlooker.watch(edit simulation, all_deliveries)
   counted = simulation.stats
   expect lengths_in(counted.placements) == onlooker.room_visits.values().sorted()
   expect lengths_in(counted.lookups) == onlooker.post_visits.values().sorted()
@@ -188,22 +193,16 @@ test "a run fails if a server leaves while a message is on its way to it or from
 test "each ceiling in the trace is the last that its server heard, and its final one is there" (
   seed: u64,
   servers: FewServers,
-  steps: [(RunStep, FewDeliveries); 30],
+  steps: [(RunStep, DeliveriesPerStep); 30],
 ) {
   faults = Faults { loss: 40, duplicates: 20, partitions: 20, max_delay: 30ms }
   var simulation = Simulation(Setup { seed, servers, slack: 0, faults })
   var heard = Map<Node, Int>(), shown = Map<Node, Int>()
-  for index, (step, deliveries) in steps {
-    match step {
-      :leave if simulation.staying_servers() > 1 => simulation.start(:leave)
-      :join | :leave => simulation.start(:join)
-      :open | :post | :close => simulation.start(:open)
-    }
-
-    most = if index == steps.size - 1 { Int.max_value() } else { 3 * deliveries }
-    for _ in 0..most {
-      message = simulation.transport.next_delivery(none) else break
-      out = simulation.cluster.deliver(message)
+  for index, (drawn, deliveries) in steps {
+    simulation.start(legal_step(drawn, simulation, can_use_room: false))
+    most = if index == steps.size - 1 { all_deliveries } else { 3 * deliveries }
+    simulation.for_each_delivery(most, (edit world, message) => {
+      out = world.cluster.deliver(message)
       if message is :to_server(_, :ceiling(ceiling)) { heard[out.node] = ceiling }
       if message is :to_server(_, :drain(_)) { heard[out.node] = 0 }
       for line in out.events.filter_map(event => narration.line(0s, out.node, event)) {
@@ -212,8 +211,8 @@ test "each ceiling in the trace is the last that its server heard, and its final
         expect shown.get(out.node) == heard.get(out.node)
       }
 
-      simulation.absorb(out)
-    }
+      world.absorb(out)
+    })
   }
 
   expect shown == heard
@@ -237,20 +236,18 @@ fn ShortcutModel.submit(edit self, request: Request, edit simulation: Simulation
   simulation.absorb(out)
 }
 
-// Watches this many deliveries, or as many as there are.
 fn ShortcutModel.watch(edit self, edit simulation: Simulation, deliveries: Int) {
-  for _ in 0..deliveries {
-    message = simulation.transport.next_delivery(none) else return
+  simulation.for_each_delivery(deliveries, (edit world, message) => {
     if message is :to_gateway(gateway, body) { @hear(gateway, body) }
     if message is :to_server(server, :search(search)) {
       request = search.request
-      is_there = simulation.cluster.servers[server].slots.hosted.has(request.room)
+      is_there = world.cluster.servers[server].slots.hosted.has(request.room)
       if is_there and not @routes.has(request) { @found_at_once.add(request) }
       @routes.get_or_insert(request, []).push(server)
     }
 
-    simulation.deliver(message)
-  }
+    world.deliver(message)
+  })
 }
 
 fn ShortcutModel.hear(edit self, gateway: Size, message: ToGateway) {
@@ -281,26 +278,24 @@ test "gateways take the shortcuts that a model does, and the rules hold" (
   seed: u64,
   servers: FewServers,
   odds: [Odds; 3],
-  steps: [(RunStep, FewDeliveries); 50],
+  steps: [(RunStep, DeliveriesPerStep); 50],
 ) {
   faults = Faults { loss: odds[0], duplicates: odds[1], partitions: odds[2], max_delay: 30ms }
   var simulation = Simulation(Setup { seed, servers, slack: 0, faults, takes_shortcuts: true })
   ring = Ring(simulation.cluster.servers.keys())
   var model = ShortcutModel { gateways: List.filled(gateways, GatewayModel { ring }) }
   var users = random.new(seed), posts: Size = 0
-  for (step, deliveries) in steps {
+  for (drawn, deliveries) in steps {
     rooms = simulation.usable_rooms.size
-    match step {
-      :close if rooms > 2 => {
-        room = simulation.usable_rooms.swap_remove(users.below(rooms))
-        model.submit(
-          Request { gateway: users.below(gateways), room, action: :close },
-          edit simulation,
-        )
-      }
-      :leave if simulation.staying_servers() > 1 => simulation.start(:leave)
-      :join | :leave => simulation.start(:join)
-      :open | :post | :close => simulation.start(:open)
+    step = legal_step(drawn, simulation, can_use_room: drawn is :close and rooms > 2)
+    if step is :close {
+      room = simulation.usable_rooms.swap_remove(users.below(rooms))
+      model.submit(
+        Request { gateway: users.below(gateways), room, action: :close },
+        edit simulation,
+      )
+    } else {
+      simulation.start(step)
     }
 
     for gateway in 0..gateways {
@@ -313,7 +308,7 @@ test "gateways take the shortcuts that a model does, and the rules hold" (
     }
   }
 
-  model.watch(edit simulation, Int.max_value())
+  model.watch(edit simulation, all_deliveries)
   simulation.settle()
   expect simulation.stats.lookups.total() == posts
 }
