@@ -1,5 +1,5 @@
 // The other tests rely on the audit, so these show it some nodes that misbehave.
-import ./bench { Bench, at, search_for }
+import ./bench { Bench, at, request_for, search_for }
 import ./drawn_steps { insist_on }
 import ./network { Faults }
 import ./protocol { Action, Outcome, Search, ToServer }
@@ -9,10 +9,6 @@ import ./simulation { Setup, Simulation, RunStep }
 const lobby = RoomId { priority: 1, number: 1, position: 1 }
 const annex = RoomId { priority: 1, number: 2, position: 1 }
 const attic = RoomId { priority: 2, number: 0, position: 1 }
-
-fn asking(action: Action, id: RoomId = lobby) -> Request {
-  Request { gateway: 0, room: id, action }
-}
 
 fn answered(request: Request, outcome: Outcome) -> Event {
   :answered(Answer { search: Search { request }, outcome })
@@ -24,9 +20,9 @@ fn Audit.sees(edit self, server: Size, events: [Event]) {
 
 fn Audit.sees_open(edit self, id: RoomId, host: Size) {
   @sees(host, [
-    :submitted(asking(:open, id)),
+    :submitted(request_for(id, :open)),
     :accepted(Room(id)),
-    answered(asking(:open, id), :opened),
+    answered(request_for(id, :open), :opened),
   ])
 }
 
@@ -41,7 +37,7 @@ fn with_ceilings(ceilings: [Size]) -> Audit {
 fn after_a_post() -> Audit {
   var audit = with_ceilings([2, 2])
   audit.sees_open(lobby, 1)
-  audit.sees(1, [:submitted(asking(:post(7))), :appended(lobby, 7)])
+  audit.sees(1, [:submitted(request_for(lobby, :post(7))), :appended(lobby, 7)])
   audit
 }
 
@@ -106,7 +102,7 @@ test "the audit notices an answer that's missing, wrong or repeated" {
   var audit = after_a_post()
   expect audit.check_at_rest(Bench([1], 1).servers, 0) fails Violation.room(_, :no_answer)
 
-  wrong = answered(asking(:post(7)), each(Outcome.posted(1), Outcome.no_such_room))
+  wrong = answered(request_for(lobby, :post(7)), each(Outcome.posted(1), Outcome.no_such_room))
   expect audit.sees(1, [wrong]) fails Violation.room(_, :wrong_answer)
   expect audit.sees(1, [wrong]) fails Violation.room(_, :extra_answer)
 }
@@ -202,7 +198,7 @@ test "the audit notices an answer of the wrong kind, and a close that didn't hap
     (:open, :no_such_room),
   )
   var audit = after_a_post()
-  request = asking(action, if action is :open { annex } else { lobby })
+  request = request_for(if action is :open { annex } else { lobby }, action)
   expect audit.sees(1, [:submitted(request), answered(request, outcome)]) fails Violation.room(
     _, :wrong_answer,
   )
@@ -221,7 +217,7 @@ expect "{Violation.room(lobby, :lost)}" == "room 1 (priority 1) is open, but no 
 // Servers 1, 3 and 5 are full, and host the lobby, the attic and the annex in that order.
 fn with_two_overflowed() -> Audit {
   var audit = Audit([1, 3, 5].map(at))
-  for id in [lobby, attic, annex] { audit.sees(1, [:submitted(asking(:open, id))]) }
+  for id in [lobby, attic, annex] { audit.sees(1, [:submitted(request_for(id, :open))]) }
   audit.sees(1, [:new_ceiling(1), :accepted(Room(lobby)), :passed(attic), :passed(annex)])
   audit.sees(3, [:new_ceiling(1), :accepted(Room(attic)), :passed(annex)])
   audit.sees(5, [:new_ceiling(1), :accepted(Room(annex))])
@@ -248,7 +244,7 @@ test "the audit notices a new room that takes a vacancy ahead of a better one" {
   var audit = with_two_overflowed()
   late = RoomId { ..annex, number: 3 }
   expect audit.sees(1, [
-    :submitted(asking(:open, late)),
+    :submitted(request_for(late, :open)),
     :new_ceiling(2),
     :accepted(Room(late)),
   ]) fails Violation.room(annex, :passed_over)
@@ -271,7 +267,7 @@ test "the audit knows that a room overflowed past a server that never said so, o
 
 test "the audit counts a room that was passed or pushed on, before it arrives anywhere" {
   var audit = with_ceilings([1])
-  audit.sees(1, [:submitted(asking(:open))])
+  audit.sees(1, [:submitted(request_for(lobby, :open))])
   events: List<Event> = each(
     [:new_ceiling(0), :passed(lobby)],
     [:accepted(Room(lobby)), :new_ceiling(0), :departed(lobby, :evicted)],
@@ -309,7 +305,7 @@ test "the audit notices a load beyond the ceiling, counting rooms on their way i
   events: List<Event> = each(
     [:new_ceiling(0)],
     [:slot_kept(attic), :new_ceiling(2)],
-    [:submitted(asking(:open, late)), :accepted(Room(late)), :new_ceiling(2)],
+    [:submitted(request_for(late, :open)), :accepted(Room(late)), :new_ceiling(2)],
   )
   expect audit.sees(1, events) fails Violation.server(_, :over_ceiling)
 }
@@ -322,7 +318,7 @@ test "the audit notices a room that's refused a slot, or loses one, for no reaso
     (1, [:slot_given_up(annex)]),
     (3, [:departed(attic, :evicted)]),
     (3, [:departed(attic, :recalled(1))]),
-    (5, [:submitted(asking(:open, late)), :new_ceiling(2), :passed(late)]),
+    (5, [:submitted(request_for(late, :open)), :new_ceiling(2), :passed(late)]),
   )
   expect audit.sees(step.0, step.1) fails Violation.room(_, :turned_away)
 }

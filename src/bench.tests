@@ -8,6 +8,16 @@ import ./stats { Stats }
 // Server n is at position n, which makes it the home of the rooms at that position.
 pub fn at(number: Size) -> ServerId { ServerId { position: u64(number), number } }
 
+pub fn room_at(position: u64, number: Size, priority: Size = 1) -> RoomId {
+  RoomId { priority, number, position }
+}
+
+pub fn request_for(room: RoomId, action: Action) -> Request { Request { gateway: 0, room, action } }
+
+pub fn search_for(room: RoomId, action: Action) -> ToServer {
+  :search(Search { request: request_for(room, action) })
+}
+
 pub data Bench {
   servers: Map<ServerId, Server>,
   in_flight: Deque<Message> = Deque(),
@@ -55,10 +65,6 @@ fn Bench.deliver(edit self, message: Message) -> Output {
   for event in out.events { @stats.observe(0s, out.node, event) }
   @events.extend(out.events)
   out
-}
-
-pub fn search_for(room: RoomId, action: Action) -> ToServer {
-  :search(Search { request: Request { gateway: 0, room, action } })
 }
 
 fn Bench.submit(edit self, room: RoomId, action: Action) {

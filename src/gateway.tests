@@ -1,4 +1,4 @@
-import ./bench { at }
+import ./bench { at, request_for }
 import ./protocol { Action, Node, Outcome }
 
 // Server 1 is the home of both.
@@ -15,7 +15,7 @@ fn Gateway.hears(edit self, message: ToGateway) {
 }
 
 fn answer_from(server: Size, room: RoomId, action: Action, outcome: Outcome) -> ToGateway {
-  search = Search { request: Request { gateway: 0, room, action } }
+  search = Search { request: request_for(room, action) }
   :answer(Answer { search, outcome }, at(server))
 }
 
@@ -25,7 +25,7 @@ fn acknowledgment_from(server: Size, room: RoomId) -> ToGateway {
 
 fn Gateway.first_stop(self, room: RoomId, action: Action = :post(2)) -> Node {
   var out = Output { node: :gateway(0) }
-  @submit(Request { gateway: 0, room, action }, edit out)
+  @submit(request_for(room, action), edit out)
   expect out.messages.size == 1
   out.messages[0].recipient()
 }

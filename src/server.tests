@@ -1,9 +1,5 @@
-import ./bench { Bench, at, search_for }
+import ./bench { Bench, at, room_at, search_for }
 import ./protocol { Action }
-
-fn room_at(position: u64, number: Size, priority: Size = 1) -> RoomId {
-  RoomId { priority, number, position }
-}
 
 fn with_rooms(servers: [Size], ceiling: Size, rooms: [RoomId]) -> Bench {
   var ring = Bench(servers, ceiling)

@@ -1,6 +1,4 @@
-import ./bench { Bench, search_for }
-
-fn room_at(position: u64, number: Size) -> RoomId { RoomId { priority: 1, number, position } }
+import ./bench { Bench, room_at, search_for }
 
 test "searches and moves are counted as one would by hand" {
   var ring = Bench([1, 2, 3], 1)
