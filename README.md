@@ -145,6 +145,9 @@ of these fast runs simulates over 100 million packets:
 | cluster, simulation, workload, audit, slot_audit, leave_audit | The simulation, and its check of the rules |
 | main, options, stats, report, narration | The command |
 
+A few functions that run for every message are `inline`, since calling them added about 1% to the
+instructions of a run.
+
 ## What's proved, and what isn't
 
 NOTES.md lists the rules. The proofs cover calls that end and don't panic. They're about one node,

@@ -89,7 +89,7 @@ pub fn Audit.new(servers: [ServerId]) -> Audit {
   Audit { ring: Ring(servers), ledgers: Map.of(servers, id => (id, Ledger {})) }
 }
 
-pub fn Audit.observe(edit self, out: Output) {
+pub inline fn Audit.observe(edit self, out: Output) {
   @check_none_is_gone(out)
   if out.events.is_empty() { return }
   for event in out.events { @check_event(out.node, event) }

@@ -86,7 +86,7 @@ pub fn Server.handle(edit self, take message: ToServer, edit out: Output) {
   @withhold(edit out)
 }
 
-fn Server.act_on(edit self, take message: ToServer, edit out: Output) {
+inline fn Server.act_on(edit self, take message: ToServer, edit out: Output) {
   match take message {
     :search(search) if @is_out_of_circle() => out.tell(@successor, :search(search.onward()))
     :search(search) => @route(search, edit out)
@@ -222,7 +222,7 @@ fn Server.forget(edit self, id: RoomId, edit out: Output) {
 
 // Keeps each free slot for the best room that's waiting, and asks for that room. The first slot
 // belongs to `first_step` of a chain.
-fn Server.fill_vacancies(edit self, first_step: ChainStep, edit out: Output) {
+inline fn Server.fill_vacancies(edit self, first_step: ChainStep, edit out: Output) {
   claim every item: Item { balances(old @account(out, item), 0, @account(out, item)) }
   claim @has_no_unused_vacancy() and keeps_answers(old out, out)
   claim identical(@backlog, old @backlog) and @slots.ceiling == old @slots.ceiling
@@ -250,7 +250,7 @@ fn Server.fill_vacancies(edit self, first_step: ChainStep, edit out: Output) {
 
 // A pull frees a slot for the next step of its chain, and a slot that was only kept keeps its step.
 // Any other slot starts a chain.
-fn Server.step_of_slot_freed_by(self, message: ToServer) -> ChainStep {
+inline fn Server.step_of_slot_freed_by(self, message: ToServer) -> ChainStep {
   match message {
     :recall(id, step) if @slots.hosted.has(id) => step + 1
     :recall(id, _) | :forget(id) => @slots.kept.get(id) else 1

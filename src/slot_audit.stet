@@ -34,7 +34,7 @@ type Ledger {
 fn Ledger.load(self) -> Int { @hosted.size + @kept.size }
 
 // A new server gets its ledger when it first deals with slots, which is after its welcome.
-fn Audit.ensure_ledger(edit self, server: ServerId) {
+inline fn Audit.ensure_ledger(edit self, server: ServerId) {
   if @ledgers.has(server) { return }
 
   // A room that's beyond the new position has got at least as far as the next server.

@@ -57,7 +57,7 @@ pub fn Stats.observe_delivery(edit self, message: Message) {
   }
 }
 
-pub fn Stats.observe(edit self, now: Duration, node: Node, event: Event) {
+pub inline fn Stats.observe(edit self, now: Duration, node: Node, event: Event) {
   match event {
     :accepted(room) => if @unplaced.swap_remove(room.id) is some(visits) { @placements.add(visits) }
     :answered(answer) => if answer.search.request.action is :post(_) { @count_post(answer) }
