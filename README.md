@@ -1,19 +1,31 @@
 # Rooms With Bounded Load
 
-Simulated chat servers place rooms by consistent hashing, under a firm load ceiling. A full server
-passes a new room clockwise and remembers it. When a room closes or a server joins, the vacancy
-pulls a displaced room back, which leaves another vacancy, and so on. The command runs this over a
-network that loses, repeats, reorders and partitions, and reports loads, search lengths and moves.
+This program simulates a chat service that spreads its rooms over servers by consistent hashing, under
+a firm load ceiling. Use it to see what such a ceiling costs: how even the loads are, how many servers
+a message visits to find its room, and how often rooms move.
+
+Rooms and servers are hashed onto a circle, and a room's *home* is the first server clockwise from it.
+Each server has as many *slots* for rooms as its ceiling allows. A full server passes a new room
+clockwise and remembers it. When a room closes or a server joins, the vacancy pulls a displaced room
+back, which leaves another vacancy, and so on in a *chain*. Users reach the servers through
+*gateways*, and one *registry* counts the rooms and announces the ceilings. All of them talk over a
+network that loses, repeats, reorders and partitions, while an *audit* watches for broken rules.
 
 ## Running it
 
+Build the program, and run it with its defaults:
+
     stet build
     tmp/main
+
+Options set the size of the service and the network's faults, and `--help` lists them all. The same
+options always give the same output, and `--seed` chooses another run.
+
     tmp/main --servers 40 --rooms 2000 --joins 10 --slack 5 --loss 30
     tmp/main --help
 
 A run opens its rooms and lets things settle. Then users chat while rooms close and open and servers
-join and leave. The report begins like this, where `natural` is the load with no ceiling:
+join and leave. With the defaults, the report begins like this:
 
     Loads once 100 rooms opened (# at home, + from elsewhere, . free)
     server  position  natural  rooms  ceiling  passed on
@@ -27,8 +39,25 @@ join and leave. The report begins like this, where `natural` is the load with no
          1     93.4%        5     16       16          7  ###+++++++++++++
     The average load is 12.5, and the highest is 16. With no ceiling it would be 33.
 
+| Column | Meaning |
+|-|-|
+| server | The server's number. Servers are numbered as they start, and the rows go clockwise. |
+| position | How far around the circle the server is. |
+| natural | How many rooms have this server as their home, which would be its load with no ceiling. |
+| rooms | How many rooms it hosts. |
+| ceiling | The most rooms that it may have. The open rooms, plus `--slack` percent, are shared out. |
+| passed on | How many open rooms overflowed past it, and are hosted further clockwise. |
+
+The bar has `#` for each room that's at home, `+` for each room from elsewhere and `.` for each free
+slot. The bars are scaled down if a ceiling is above 30.
+
+The same table follows for the end of the run. After it come the lengths of searches, the moves and
+their chains, the traffic, and the audit's verdict.
+
+### Following the rooms
+
 `--trace` also prints each placement and move, and each slot that's kept for a room or given up
-before the room arrives. This run ends with a chain:
+before the room arrives. This run's trace includes a chain:
 
     tmp/main --servers 3 --rooms 3 --opens 0 --joins 0 --slack 0 --messages 9 --pace 1s --seed 4 --trace
 
@@ -44,7 +73,8 @@ before the room arrives. This run ends with a chain:
 
 `--leaves N` asks the N lowest-numbered servers to leave, at random times. N has to be less than
 `--servers` plus `--joins`. Servers take turns: each drains its rooms onward, and then hands its part
-of the circle to the next server. This run replaces all four servers while users chat:
+of the circle to the next server. One may start to drain while the last still waits for the registry's
+final reply. This run replaces all four servers while users chat, and ends with these loads:
 
     tmp/main --servers 4 --joins 4 --leaves 4 --rooms 60 --opens 0 --closes 0 --pace 100ms
 
@@ -107,7 +137,7 @@ message that didn't. This run refuses 106 messages, and with `--shortcuts` it re
     6,6,6,19,0
     8,37,18,18,19
 
-### Limits
+### Limits and exit codes
 
 A run's steps (rooms, opens, closes, messages, joins and leaves, added up) times its `--pace` may come
 to at most 87,600,000 hours, which is 10,000 years. A longer run is refused at the start, as a wrong
@@ -117,8 +147,8 @@ Waiting for the network adds to that. A run that needs more than 315,360,000 sim
 which is 36,000 years, stops there and says so. What it has printed stays, and no further table, report
 or CSV follows. A shorter `--delay` makes the waits shorter.
 
-It exits with 1 if its audit finds a broken rule, with 2 for a wrong option, with 3 if it runs out of
-simulated time, and with 102 if memory runs out.
+The command exits with 0 if the run passes its audit, with 1 if the audit finds a broken rule, with 2
+for a wrong option, with 3 if it runs out of simulated time, and with 102 if memory runs out.
 
 A million rooms on 8 servers take under 30 seconds and about 850 MB. A run's time follows the packets
 that it simulates. Those grow quickly when rooms are far from home, as with many servers and no slack,
@@ -134,7 +164,9 @@ of these fast runs simulates over 100 million packets:
 
 ## The code
 
-| In src/ | |
+Each module is a .stet file in src/. NOTES.md has the rules that the code has to keep.
+
+| Modules | What they have |
 |-|-|
 | server, joining, leaving, slots | A server's rules. Start here. |
 | server_terms | The terms that a server's claims are stated in |
@@ -148,100 +180,110 @@ of these fast runs simulates over 100 million packets:
 A few functions that run for every message are `inline`, since calling them added about 1% to the
 instructions of a run.
 
-## What's proved, and what isn't
+### The tests
 
-NOTES.md lists the rules. The proofs cover calls that end and don't panic. They're about one node,
-the links or the command, and no proof puts those together. So the rules for the whole cluster are
-audited as it runs.
+`stet prove` proves the claims, and `stet test --scripts` runs the tests. A module's tests are in the
+.tests file of the same name. These are the others:
 
-**Proved of a server**
-- The rooms that it hosts, plus those that it keeps a slot for, never exceed the last ceiling that it
-  heard. A drain counts as a ceiling of 0, and a new server has no slots until it has joined.
-- It accepts a room only if a slot was kept for it, or one is free that no room is waiting for. That
-  it refuses a room only when it's full is only audited and tested.
-- A vacancy is kept for the highest-priority room on the server's waiting list. A server that has
-  joined leaves no slot free while that list has a room. That the list holds the rooms that overflowed
-  past the server (rule 2 in NOTES.md), and that the chosen room is then fetched, are only audited and
-  tested.
-- A slot keeps its step in a chain when it goes to another room, because the first has closed or been
-  recalled nearer home. That's only tested for a server that has a parked room, which is one that
-  every server refused. So are the step that a slot starts with, and the steps in the report.
-- It never drops or copies a room. Each one is either still with it or sent on to a server, unless it
-  has acknowledged the room's close. The room keeps every chat message that it had or that the server
-  acknowledged, each in its place, and gains no others. That the room then reaches a host, that each
-  request is answered, and that a server holds nothing when it leaves, are only audited and tested.
-- It acknowledges a chat message for a room that it hosts at once, in its own name, and counts no
-  further visit. The proof leaves out a server that takes itself to be out of the circle. That only a
-  server that's leaving does so is only tested.
+| Where | What it has |
+|-|-|
+| src/trace.tests, csv.tests, shortcuts.tests, time_limit.tests | Whole runs of the command, by topic. Their helpers are in main.tests. |
+| src/placement_model.tests, chain_model.tests | Plain models that the servers are compared with |
+| src/races.tests | Every order of delivery, for some small races |
+| src/bench.tests, drawn_steps.tests | Helpers that other tests share |
+| test/ | Scripts that run and time the built program, and the saved outputs that tests expect |
+| slow/clock.sh | A run that uses up the whole clock. It takes minutes, so it's run by hand. |
 
-**Proved of a gateway**
-- It sends a chat message or a close to the server that it remembers for the room, if there is one,
-  and that's the search's first visit. That a stale shortcut still leads to the room is only audited
-  and tested.
-- With shortcuts, it remembers which server sent it the room's last acknowledgment, until it's
-  answered that the room has closed, or that server says it's leaving. Without them, it remembers
-  none. That `--shortcuts` turns them on is only tested.
+## What's proved, and what's only tested
 
-**Proved of the ceilings**
-- Their formula leaves a slot for every room. It gives no server more than the average number of slots
-  rounded up, or 1 if that's more. That the announced ceilings follow this formula, for the true
-  number of rooms, is only audited and tested.
-- When the registry announces ceilings, it tells every server whose ceiling has changed. That it
-  announces after each change, and knows what each ceiling was before a leave, is only tested.
+A rule is checked in up to three ways. A *proof* covers every input, for calls that end and don't
+panic. The *audit* checks each run as it happens, including yours. A *test* covers the examples and the
+generated runs that it tries.
 
-**Proved of the links**
-- Whatever the network loses, repeats or delays, each link queues its messages for delivery once each,
-  in the order sent. Handing them from that queue to the nodes is only tested.
-- The network counts as quiet only when every message that was sent has been through that queue. The
-  same goes for the messages to and from a server that leaves.
+Each proof is about one part, such as a server, a link or the command. No proof puts the parts
+together, so whatever depends on several nodes is only audited and tested.
 
-**Proved of the audit**
-- Its check of a room that arrives passes only if the room has exactly the messages that the audit
-  recorded, in order, however old they are. That it records each message, checks each arrival and
-  passes a long room that's intact, is only tested.
+### The three rules of SPEC.md
 
-**Proved of the command**
+**1. A server never accepts a room beyond its ceiling. This is proved.** The rooms that a server
+hosts, plus those that it keeps a slot for, never exceed the last ceiling that it heard. A drain counts
+as a ceiling of 0, and a new server has no slots until it has joined.
+
+**2. A vacancy goes to the highest-priority room that overflowed past it. This is partly proved.** It's
+proved that a server keeps a vacancy for the best room on its waiting list, and that once it has joined
+it leaves no slot free while that list has a room. It's only audited and tested that the list holds the
+right rooms (rule 2 in NOTES.md), and that the chosen room is then fetched.
+
+**3. A move never drops or reorders acknowledged messages. This is proved of each server and each link,
+but not of a whole move.** A server keeps each room or sends it on, exactly once, unless it has
+acknowledged the room's close. The room keeps every message that it had or that the server
+acknowledged, each in its place, and gains no others. That proof relies on a check as the server runs:
+it panics if it would hold a second copy of a room, or is told to forget one that it hosts. A link
+queues its messages for delivery once each, in the order sent, whatever the network does. It's only
+audited and tested that they're handed from that queue to the nodes, and that the room reaches a host.
+
+### What else is proved
+
+- A server accepts a room only if a slot was kept for it, or one is free that no room is waiting for.
+- On a server that has no parked room (one that every server refused), a kept slot keeps its step in a
+  chain when its room closes or is recalled nearer home.
+- A server that takes itself to be in the circle acknowledges a message for a room that it hosts at
+  once, in its own name, and counts no further visit.
+- A gateway sends a message or a close to the server that it remembers for the room, if there is one,
+  and that's the search's first visit.
+- A gateway that takes shortcuts remembers which server sent it the room's last acknowledgment, until
+  it's answered that the room has closed, or that server says it's leaving. Any other remembers none.
+- The formula for the ceilings leaves a slot for every room. It gives no server more than the average
+  number of slots rounded up, or 1 if that's more.
+- When the registry announces ceilings, it tells every server whose ceiling differs from the one that
+  it takes that server to have had.
+- The network counts as quiet only when every message that was sent has been through its link's queue.
+  The same goes for the messages to and from a server that leaves.
+- The audit's check of an arriving room passes only if the room has exactly the messages that the audit
+  recorded, in order, however old they are.
 - A run that passes has been audited twice once things were quiet, and anything that the audit rejects
-  ends the command with 1. That the audit sees every step, and rejects the right things, is only
-  tested.
-- No run starts if its steps times its pace come to more than 10,000 years. That a run within the
-  limit is allowed is only tested.
+  ends the command with 1.
+- No run starts if it would ask every server to leave, or if its steps times its pace come to more than
+  10,000 years.
 - The clock never passes 36,000 years, and no packet or retry is due so late that its time can't be
   counted. A run gives up only on a wait that ends beyond that limit. It then prints no more of its
   output, and ends with 3.
-- No run starts that would ask every server to leave.
 
-**Checked by each server**, which panics if it would host or park a second copy of a room, or is told
-to forget one that it hosts. The proof that it loses no room relies on that.
+### What the audit checks in every run
 
-**Audited in every run**
-- At each step: a room has at most one host, it arrives with the messages that it left with, and each
-  acknowledgment names its message's true place. No open room is reported missing.
-- At each step: no server is beyond its ceiling, and none refuses a room unless it's full, or evicts
-  one unless it's too full. A new server counts as full while it handles its backlog. No vacancy is
-  left unused, or goes to a room while a better one has overflowed past it. The audit tells which
-  rooms those are from where it saw them, and not from the server's list. A room that has closed, or
-  been recalled nearer its home, may be either chosen or skipped, since the server may not have
-  heard yet.
-- At each step: a server drains only if it was asked and another is ready to serve, and its ceiling is
-  0 from then on. As it leaves, it holds no room or request, and no message is on its way to or from
-  it. None is sent to it later. The simulation then drops the server, with all its state.
-- Once things are quiet: every request was answered once, no move, join or leave is unfinished, every
-  open room has a host and all its messages, no server has more than its share, and each server
-  remembers just the rooms that are beyond it, and is full if there are any.
+- A room has at most one host, it arrives with the messages that it left with, and each acknowledgment
+  names its message's true place. No open room is reported missing, however stale a shortcut is.
+- No server is beyond its ceiling, and none refuses a room unless it's full, or evicts one unless it's
+  too full. A new server counts as full while it handles the messages that came before its welcome.
+- No vacancy is left unused, or goes to a room while a better one has overflowed past it. The audit
+  tells which rooms those are from where it saw them, and not from the server's list. A room that has
+  closed, or been recalled nearer its home, may be either chosen or skipped, since the server may not
+  have heard yet.
+- A server drains only if it was asked and another is ready to serve, and its ceiling is 0 from then
+  on. As it leaves, it holds no room or request, and no message is on its way to or from it. None is
+  sent to it later. The simulation then drops the server, with all its state.
+- Once things are quiet, every request has been answered once, and no move, join or leave is
+  unfinished. Every open room has a host and all its messages, and no server has more than its share.
+  Each server remembers just the rooms that are beyond it, and is full if there are any.
 
-**Only tested**
-- Placement matches a plain model of the spec, when changes, including leaves, come one at a time.
+### What's only tested
+
+- The audit itself is only tested, apart from what's proved above. The tests show that it sees what the
+  nodes do, passes sound runs, and rejects an example of each kind of broken rule.
 - The audit passes for every delivery order of some small races, and for generated workloads on
   generated faults. Those runs also come to rest, which isn't proved.
-- With shortcuts, each message's and close's first server and count of visits match a model, on
-  generated workloads and faults.
-- The reported search lengths and the number of moves match a count of what was delivered.
-- A drain's rooms and seconds, and the CSV, match examples.
+- Placement matches a plain model of the spec, when changes, including leaves, come one at a time.
+- The registry announces ceilings after each change, by the formula and for the true number of rooms,
+  and knows what each ceiling was before a leave.
+- Only a server that's leaving takes itself to be out of the circle.
 - Each pull's step in its chain matches a model that follows the slots as they change hands.
-- The trace's lines are enough to work out which rooms each server hosts or keeps a slot for.
-  Each ceiling there is the last that its server heard.
+- `--shortcuts` turns shortcuts on. Each message's and close's first server and count of visits then
+  match a model, on generated workloads and faults.
+- The reported search lengths and the number of moves match a count of what was delivered. The rest of
+  the report, and the CSV, match examples.
+- The trace's lines are enough to work out which rooms each server hosts or keeps a slot for. Each
+  ceiling there is the last that its server heard.
+- A run within the limits is allowed to start.
 - The time for each packet stays within 15 times a small cluster's, with up to 150,000 servers.
 - A few busy rooms on servers that keep being replaced take at most twice as long as the chat and the
   replacements do apart.
-- The audit rejects an example of each kind of broken rule.
